@@ -1,0 +1,61 @@
+// When reviews are held, and which days each of them looks back on.
+import time { Date }
+
+pub type Months = Int where it >= 1
+
+// A review, a window or a deadline would fall on a day that a Date can't hold.
+pub data OffCalendar {}
+
+pub OffCalendar is Shown {
+  fn text(self) -> LogLine {
+    "a review, a window or a deadline falls outside the years 0 to 9999"
+  }
+}
+
+// The review dates that the marketplace has announced. They go on monthly after the last one.
+pub type Schedule = List<Date>
+  where it.size > 0 and is_rising(it),
+    "must list at least one date, from earliest to latest, with no repeats"
+
+pub fn is_rising<T: Ordered>(items: [T]) -> Bool {
+  every at in 1..items.size { items[at - 1] < items[at] }
+}
+
+// Returns the date of the first review that's later than `day`.
+pub fn review_after(schedule: Schedule, day: Date) -> Date {
+  claim if succeeds { day < result }
+
+  if schedule.first_where(review => day < review) is some(announced) { return announced }
+
+  // Each month starts again from this day, so that February doesn't pull the 31st back for good.
+  day_of_month = schedule[schedule.size - 1].day
+  this_month = day.with_day(day_of_month)
+  if day < this_month { return this_month }
+  next_month = day.plus_months(1) else fail OffCalendar {}
+  next_month.with_day(day_of_month)
+}
+
+// Returns the dates of the reviews that have been held, including one that's held today.
+pub fn reviews_through(schedule: Schedule, today: Date) -> List<Date> {
+  var held = List<Date>(), review = schedule[0]
+  while review <= today {
+    held.push(review)
+    review = review_after(schedule, review)
+  }
+
+  held
+}
+
+// The days whose events count at a review, including `first` and `last`.
+pub data Window { months: Months, first: Date, last: Date }
+
+pub fn Window.has(self, day: Date) -> Bool { @first <= day and day <= @last }
+
+// An event is mature once its own day and `maturity_days` more have ended. The whole window moves
+// back by that much, so an event that's too new for one review isn't too old for the next.
+pub fn window_before(review: Date, months: Months, maturity_days: Size) -> Window {
+  start = review.plus_months(-months) else fail OffCalendar {}
+  first = start.plus_days(-maturity_days) else fail OffCalendar {}
+  last = review.plus_days(-maturity_days - 1) else fail OffCalendar {}
+  Window { months, first, last }
+}

@@ -1,0 +1,44 @@
+import ./fixtures { day }
+
+fn held(announced: [Str], today: Str) -> Text {
+  reviews_through(announced.map(day), day(today)).map(date => "{date}").join(" ")
+}
+
+test "reviews go on monthly from the last announced date" {
+  expect held(["2026-10-01", "2026-11-03"], "2027-01-03")
+    == "2026-10-01 2026-11-03 2026-12-03 2027-01-03"
+  expect held(["2026-10-01", "2026-11-03"], "2026-11-02") == "2026-10-01"
+  expect held(["2026-10-01"], "2026-09-30") == ""
+}
+
+test "a review on the 31st is held on a shorter month's last day" {
+  expect held(["2028-01-31"], "2028-05-30") == "2028-01-31 2028-02-29 2028-03-31 2028-04-30"
+}
+
+test "a window ends on the day before its review" {
+  window = window_before(day("2027-02-01"), 3, 0)
+  expect window.has(day("2026-11-01")) and window.has(day("2027-01-31"))
+  expect not window.has(day("2026-10-31")) and not window.has(day("2027-02-01"))
+}
+
+test "waiting for events to mature moves both ends of the window" {
+  expect window_before(day("2027-02-01"), 3, 7)
+    == Window { months: 3, first: day("2026-10-25"), last: day("2027-01-24") }
+}
+
+test "one-month windows leave no day out" {
+  var review = day("2027-12-01").with_day(each(1, 28, 29, 30, 31))
+  schedule: Schedule = [review]
+  for _ in 0..24 {
+    next = review_after(schedule, review)
+    expect time.days_between(window_before(review, 1, 9).last, window_before(next, 1, 9).first) <= 1
+    review = next
+  }
+}
+
+test "the ends of the calendar are reported" {
+  expect review_after([day("9999-12-01")], day("9999-12-01")) fails OffCalendar {}
+  expect window_before(day("0000-02-01"), 3, 0) fails OffCalendar {}
+  expect window_before(day("2027-02-01"), Int.max_value(), 0) fails OffCalendar {}
+  expect window_before(day("2027-02-01"), 3, 1 << 56) fails OffCalendar {}
+}
