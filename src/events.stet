@@ -1,0 +1,120 @@
+// Turns the records into the events that each measure counts.
+import time { Date }
+import ./calendar { OffCalendar }
+import ./records { Message, Order, Rating, Records, Stars }
+import ./target { Points }
+
+// `best` is what a good order earns.
+pub table Measure | best: Points {
+  dispatch        | 1
+  replies         | 1
+  ratings         | 5
+}
+
+pub type Source = order(Text) | inquiry(Text)
+
+pub type Outcome =
+  | open(due: Date)  // It isn't done, and there's still time.
+  | on_time
+  | late(due: Date, done: Date?)
+  | rated(Stars)
+
+// `date` decides which windows the event is in.
+pub data Event { source: Source, date: Date, outcome: Outcome }
+
+// Returns none while the event is open, since it then counts neither for the shop nor against it.
+pub fn Event.points(self) -> Points? {
+  match @outcome {
+    :open(_) => none
+    :on_time => 1
+    :late(_, _) => 0
+    :rated(stars) => stars
+  }
+}
+
+// Returns the events of one measure as they stood on the day `as_of`.
+pub fn of_measure(records: Records, measure: Measure, reply_days: u32, as_of: Date) -> List<Event> {
+  // An order counts at most once in each measure.
+  claim if succeeds {
+    every id: Text { result.count(event => event.source == :order(id)) <= 1 }
+  }
+
+  var events = List<Event>()
+  for id, order in records.orders {
+    invariant every other: Text {
+      events.count(event => event.source == :order(other)) <= Int(not _rest.has(other))
+    }
+
+    found = match measure {
+      :dispatch => dispatch(:order(id), order, as_of)
+      :replies => first_reply(:order(id), order.messages, reply_days, as_of)
+      :ratings => latest_rating(:order(id), order.ratings, as_of)
+    }
+
+    if found is some(event) { events.push(event) }
+  }
+
+  if measure is :replies {
+    for id, messages in records.inquiries {
+      if first_reply(:inquiry(id), messages, reply_days, as_of) is some(event) {
+        events.push(event)
+      }
+    }
+  }
+
+  events
+}
+
+// Whether every date that was agreed has gone by, and the parcel hadn't left by any of them.
+pub spec fn missed_every_date(order: Order, as_of: Date) -> Bool {
+  missed(order, order.ship_by, as_of)
+    and every date in order.extended_to { missed(order, date, as_of) }
+}
+
+spec fn missed(order: Order, date: Date, as_of: Date) -> Bool {
+  date < as_of and not (order.shipped is some(shipped) and shipped <= date)
+}
+
+// The event has the agreed date even if the parcel left early. Otherwise the newest orders in a
+// window could only be good ones.
+fn dispatch(take source: Source, order: Order, as_of: Date) -> Event? {
+  spec is_late = result is some(event) and event.outcome is :late(_, _)
+  claim if is_late { missed_every_date(order, as_of) }
+  claim if missed_every_date(order, as_of) and order.canceled is none { is_late }
+
+  if as_of < order.placed { return none }
+  due = agreed_date(order)
+  if known_on(as_of, order.canceled) is some(canceled) and canceled <= due { return none }
+  Event { source, date: due, outcome: timeliness(due, order.shipped, as_of) }
+}
+
+fn agreed_date(order: Order) -> Date {
+  extension = order.extended_to.max() else return order.ship_by
+  if order.ship_by < extension { extension } else { order.ship_by }
+}
+
+// A conversation is judged once, by the time from its first message to its first answer.
+fn first_reply(take source: Source, messages: [Message], reply_days: u32, as_of: Date) -> Event? {
+  opened = try known_on(as_of, messages.map(message => message.received).min())
+  answered = messages.filter_map(message => message.answered).min()
+  due = opened.plus_days(reply_days) else fail OffCalendar {}
+  Event { source, date: opened, outcome: timeliness(due, answered, as_of) }
+}
+
+// A changed rating keeps its first date, so that a buyer can't hold it in the window.
+fn latest_rating(take source: Source, ratings: [Rating], as_of: Date) -> Event? {
+  known = ratings.filter(rating => rating.given <= as_of).sorted_by(rating => rating.given)
+  first = try known.first()
+  latest = try known.last()
+  Event { source, date: first.given, outcome: :rated(latest.stars) }
+}
+
+fn timeliness(due: Date, done: Date?, as_of: Date) -> Outcome {
+  known = known_on(as_of, done)
+  if known is some(day) and day <= due { return :on_time }
+  if as_of <= due { :open(due) } else { :late(due, known) }
+}
+
+fn known_on(as_of: Date, happened: Date?) -> Date? {
+  if happened is some(day) and day <= as_of { day } else { none }
+}
