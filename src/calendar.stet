@@ -54,6 +54,12 @@ pub fn Window.has(self, day: Date) -> Bool { @first <= day and day <= @last }
 // An event is mature once its own day and `maturity_days` more have ended. The whole window moves
 // back by that much, so an event that's too new for one review isn't too old for the next.
 pub fn window_before(review: Date, months: Months, maturity_days: Size) -> Window {
+  claim if succeeds {
+    every day: Date {
+      (day <= result.last) == (time.days_between(day, review) > maturity_days)
+    }
+  }
+
   start = review.plus_months(-months) else fail OffCalendar {}
   first = start.plus_days(-maturity_days) else fail OffCalendar {}
   last = review.plus_days(-maturity_days - 1) else fail OffCalendar {}
