@@ -60,8 +60,44 @@ pub fn window_before(review: Date, months: Months, maturity_days: Size) -> Windo
     }
   }
 
+  claim if succeeds {
+    every day: Date {
+      (day < result.first) == is_too_old(day, review, months, maturity_days)
+    }
+  }
+
   start = review.plus_months(-months) else fail OffCalendar {}
   first = start.plus_days(-maturity_days) else fail OffCalendar {}
   last = review.plus_days(-maturity_days - 1) else fail OffCalendar {}
   Window { months, first, last }
+}
+
+// Whether an event of this day was already mature `months` before the review.
+spec fn is_too_old(day: Date, review: Date, months: Months, maturity_days: Int) -> Bool {
+  review.plus_months(-months) is some(start) and time.days_between(day, start) > maturity_days
+}
+
+// Returns the first review after today at which an event of this day is too old for the window.
+pub fn drop_out(
+  schedule: Schedule,
+  today: Date,
+  day: Date,
+  months: Months,
+  maturity_days: Size,
+) -> Date {
+  // The event never comes back, in this window or a shorter one.
+  claim if succeeds {
+    every later: Date {
+      every shorter: Months {
+        if result <= later and shorter <= months { is_too_old(day, later, shorter, maturity_days) }
+      }
+    }
+  }
+
+  var review = review_after(schedule, today)
+  while window_before(review, months, maturity_days).first <= day {
+    review = review_after(schedule, review)
+  }
+
+  review
 }

@@ -42,3 +42,15 @@ test "the ends of the calendar are reported" {
   expect window_before(day("2027-02-01"), Int.max_value(), 0) fails OffCalendar {}
   expect window_before(day("2027-02-01"), 3, 1 << 56) fails OffCalendar {}
 }
+
+test "an event drops out at the first coming review whose window starts after it" {
+  (happened, maturity_days, expected) = each(
+    ("2026-11-30", 0, "2027-03-01"),
+    ("2026-12-01", 0, "2027-04-01"),
+    ("2026-11-30", 1, "2027-04-01"),
+    ("2020-01-01", 0, "2027-02-01"),
+  )
+
+  expect drop_out([day("2026-06-01")], day("2027-01-01"), day(happened), 3, maturity_days)
+    == day(expected)
+}
