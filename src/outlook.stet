@@ -1,0 +1,115 @@
+// The library's main call: where a shop stands, and what it can expect at a coming review.
+import time { Date }
+import ./calendar { Months, Window }
+import ./events { Event }
+import ./recovery
+import ./review { Assessment, Evidence, Review, Standing }
+import ./shop { Shop }
+import ./target { Target }
+
+// `history` has every review that has been held, so its last one gives today's standing.
+pub data Outlook { today: Date, history: List<Review>, forecast: Forecast }
+
+// What a coming review would find, from the events whose outcome is known today.
+pub data Forecast { date: Date, standing: Standing, prospects: List<Prospect> }
+
+// One measure's part of a forecast. Its lists go from the oldest event to the newest.
+pub data Prospect {
+  assessment: Assessment,
+  for_badge: Need?,           // This is none if the target is met already.
+  to_avoid_probation: Need?,  // This is none unless the measure would put the shop on probation.
+  mistakes: List<Mistake>,
+  open: List<Event>,
+}
+
+// Each count is the smallest that would meet the target. Open events may be among them.
+pub type Need =
+  | good_orders(count: i128, first: Date, last: Date)  // Their events need dates in this range.
+  | too_late(count: i128)                              // That many can no longer mature in time.
+  | out_of_reach                                       // No number would do.
+
+// There's a drop-out for each of the rule's windows. After the last one, it's gone for good.
+pub data Mistake { event: Event, effect: Effect, drop_outs: List<DropOut> }
+
+// What the forecast review makes of a mistake.
+pub type Effect = too_old | counted | not_mature
+
+// The first coming review at which a mistake is too old for a window of this length.
+pub data DropOut { months: Months, review: Date }
+
+// Forecasts the next review, or if `not_before` is given, the first coming one on or after that
+// day.
+pub fn Outlook.of(shop: Shop, today: Date, not_before: Date? = none) -> Outlook {
+  var date = calendar.review_after(shop.policy.reviews, today)
+  while date < (not_before else today) { date = calendar.review_after(shop.policy.reviews, date) }
+
+  history = review.replay(shop, today)
+  gathered = review.gather(shop, date, today)
+  expected = review.hold(date, gathered)
+
+  var prospects = List<Prospect>()
+  for at, evidence in gathered {
+    assessment = expected.assessments[at]
+    last_window = history.last().map(latest => latest.assessments[at].window)
+    prospects.push(Prospect {
+      assessment,
+      for_badge: if assessment.grade is :meets_target {
+        none
+      } else {
+        need(evidence, evidence.rule.badge, today)
+      },
+      to_avoid_probation: if assessment.grade is :below_probation {
+        evidence.rule.probation.map(line => need(evidence, line, today))
+      } else {
+        none
+      },
+      mistakes: list_mistakes(shop, evidence, assessment.window, last_window, today),
+      open: oldest_first(evidence.events.filter(event => event.outcome is :open(_))),
+    })
+  }
+
+  Outlook { today, history, forecast: Forecast { date, standing: expected.standing, prospects } }
+}
+
+fn need(evidence: Evidence, goal: Target, today: Date) -> Need {
+  count = recovery.good_needed(evidence.candidates, evidence.rule, goal, evidence.measure.best)
+    else return :out_of_reach
+
+  // Once the window has closed, only messages that came in time and are still open can help.
+  shortest = evidence.candidates[0].window
+  still_open =
+    evidence.events.count(event => event.outcome is :open(_) and shortest.has(event.date))
+  if shortest.last < today and count > still_open { return :too_late(count) }
+  :good_orders(count, shortest.first, shortest.last)
+}
+
+// Lists the mistakes that were behind today's standing, and all that have come since.
+fn list_mistakes(
+  shop: Shop,
+  evidence: Evidence,
+  window: Window,
+  last_window: Window?,
+  today: Date,
+) -> List<Mistake> {
+  recent = evidence.events.filter(event => {
+    is_recent =
+      window.first <= event.date or (last_window is some(last) and last.first <= event.date)
+    is_recent and review.hurts(event, evidence.rule)
+  })
+
+  maturity_days = shop.policy.maturity_days(evidence.measure, evidence.rule)
+  oldest_first(recent).map(event => {
+    drop_outs = evidence.rule.window_months.map(months => DropOut {
+      months,
+      review: calendar.drop_out(shop.policy.reviews, today, event.date, months, maturity_days),
+    })
+
+    Mistake { event, effect: effect_in(window, event.date), drop_outs }
+  })
+}
+
+fn effect_in(window: Window, day: Date) -> Effect {
+  if day < window.first { :too_old } else if day <= window.last { :counted } else { :not_mature }
+}
+
+fn oldest_first(listed: [Event]) -> List<Event> { listed.sorted_by(event => event.date) }

@@ -1,0 +1,66 @@
+import ./fixtures { day, late, on_time, policy_of, rated, shop_of, unshipped, usual_rule }
+import ./policy { Policy, Rule }
+import ./records { Message }
+
+fn prospect_on(today: Str, entered: Shop) -> Prospect {
+  Outlook.of(entered, day(today)).forecast.prospects[0]
+}
+
+test "a shop on probation is told what ends it, and what restores the badge" {
+  prospect = prospect_on("2026-06-20", shop_of(on_time(7, "2026-06-10") + late(3, "2026-06-10")))
+  expect prospect.to_avoid_probation == :good_orders(2, day("2026-06-01"), day("2026-06-30"))
+  expect prospect.for_badge == :good_orders(20, day("2026-06-01"), day("2026-06-30"))
+}
+
+test "an order that's due before the review isn't forecast as late while there's time" {
+  entered = shop_of(on_time(4, "2026-06-10") + [unshipped("2026-06-20")])
+  in_time = prospect_on("2026-06-20", entered)
+  expect in_time.for_badge is none and in_time.mistakes == []
+  expect in_time.open.map(event => event.source) == [:order("4")]
+
+  overdue = prospect_on("2026-06-21", entered)
+  expect overdue.for_badge is some(:good_orders(5, _, _))
+  expect overdue.open == [] and overdue.mistakes.size == 1
+}
+
+test "mistakes are listed from the last review's window on, with the dates that they drop out" {
+  terms = policy_of(Rule { ..usual_rule(), wait_days: 15 })
+  dates = ["2026-06-18", "2026-05-10", "2026-03-01", "2026-02-01"]
+  mistakes = prospect_on("2026-06-20", shop_of(dates.map(unshipped), terms)).mistakes
+  expect mistakes.map(mistake => mistake.effect) == [:too_old, :counted, :not_mature]
+  expect mistakes[1].drop_outs == [
+    DropOut { months: 1, review: day("2026-07-01") },
+    DropOut { months: 3, review: day("2026-09-01") },
+  ]
+}
+
+test "when new ratings can't mature in time, a later review can be asked about" {
+  ratings = Rule { badge: fixtures.goal("4.5"), window_months: [3], wait_days: 10 }
+  entered = shop_of([rated(3, "2026-06-05")], Policy { reviews: [day("2026-06-01")], ratings })
+  expect prospect_on("2026-06-20", entered).for_badge is some(:good_orders(3, _, _))
+  expect prospect_on("2026-06-21", entered).for_badge == :too_late(3)
+
+  later = Outlook.of(entered, day("2026-06-21"), not_before: day(each("2026-07-02", "2026-08-01")))
+  expect later.forecast.date == day("2026-08-01")
+  expect later.forecast.prospects[0].for_badge is some(:good_orders(3, _, _))
+}
+
+test "a message that's still open can help after the window has closed" {
+  replies = Rule { badge: fixtures.goal("50%"), window_months: [1] }
+  var entered = shop_of([], Policy { reviews: [day("2026-07-01")], replies })
+  entered.records.inquiries["ignored"] = [Message { received: day("2026-06-10") }]
+  entered.records.inquiries["today's"] = [Message { received: day("2026-06-30") }]
+  expect prospect_on("2026-06-30", entered).for_badge == :too_late(1)
+
+  entered.records.inquiries["yesterday's"] = [Message { received: day("2026-06-29") }]
+  expect prospect_on("2026-06-30", entered).for_badge is some(:good_orders(1, _, _))
+}
+
+test "a perfect target is out of reach after a recent mistake" {
+  terms = policy_of(Rule { ..usual_rule(), badge: fixtures.goal("100%") })
+  expect prospect_on("2026-06-20", shop_of(late(1, "2026-06-10"), terms)).for_badge == :out_of_reach
+}
+
+test "an order that's due on the calendar's last day is just open" {
+  expect prospect_on("2026-06-20", shop_of([unshipped("9999-12-31")])).open.size == 1
+}
