@@ -1,0 +1,192 @@
+// Writes an outlook as text for the seller.
+import printf
+import unicode
+import ./events { Event, Measure, Source }
+import ./outlook { Effect, Mistake, Need, Outlook, Prospect }
+import ./review { Assessment, Grade, Standing }
+
+table title(measure: Measure) -> Str {
+  :dispatch => "Dispatch"
+  :replies  => "Replies"
+  :ratings  => "Ratings"
+}
+
+table what_counts(measure: Measure) -> Str {
+  :dispatch => "orders due"
+  :replies  => "conversations begun"
+  :ratings  => "ratings first given"
+}
+
+table good_one(measure: Measure) -> Str {
+  :dispatch => "on-time order"
+  :replies  => "prompt answer"
+  :ratings  => "five-star rating"
+}
+
+table dated(measure: Measure) -> Str {
+  :dispatch => "due"
+  :replies  => "in conversations begun"
+  :ratings  => "given"
+}
+
+table standing_text(standing: Standing) -> Str {
+  :badge     => "badge"
+  :no_badge  => "no badge"
+  :probation => "probation"
+}
+
+table grade_text(grade: Grade) -> Str {
+  :meets_target    => "on target"
+  :too_few         => "too few to judge"
+  :below_target    => "below target"
+  :below_probation => "below the probation line"
+}
+
+table effect_text(effect: Effect) -> Str {
+  :too_old    => "Out by then"
+  :counted    => "Hurting"
+  :not_mature => "Not mature yet"
+}
+
+pub fn render(view: Outlook) -> Text {
+  var sections: List<Text> = [current_standing(view), history_table(view)]
+  for prospect in view.forecast.prospects {
+    var section = "{title(prospect.assessment.measure)} at the review of {view.forecast.date}\n"
+    for line in prospect_lines(prospect) { section.add("  {line}\n") }
+    sections.push(section)
+  }
+
+  sections.join("\n")
+}
+
+fn current_standing(view: Outlook) -> Text {
+  latest = view.history.last() else return "Standing on {view.today}: not reviewed yet\n"
+  var text =
+    "Standing on {view.today}: {standing_text(latest.standing)}, by the review of {latest.date}\n"
+  for assessment in latest.assessments {
+    if assessment.grade is :meets_target { continue }
+    text.add("  {title(assessment.measure)}: {grade_text(assessment.grade)}\n")
+    for event in assessment.hurting { text.add("    {event_text(event)}\n") }
+  }
+
+  text
+}
+
+fn history_table(view: Outlook) -> Text {
+  expected = view.forecast.prospects.map(prospect => prospect.assessment)
+  var headings: List<Text> = ["Review", "Standing"]
+  for assessment in expected { headings.push(title(assessment.measure)) }
+
+  var rows: List<List<Text>> = [headings]
+  for held in view.history {
+    rows.push(history_row("{held.date}", held.standing, held.assessments))
+  }
+
+  rows.push(history_row("{view.forecast.date} so far", view.forecast.standing, expected))
+
+  has_mark = expected.any(is_widened) or view.history.any(held => held.assessments.any(is_widened))
+  footnote = if has_mark { "* The window was widened for low volume.\n" } else { "" }
+  unicode.format_table(rows, []) + footnote
+}
+
+fn history_row(label: Str, standing: Standing, assessments: [Assessment]) -> List<Text> {
+  var cells: List<Text> = [label, standing_text(standing)]
+  for assessment in assessments {
+    cells.push(score_text(assessment) + if is_widened(assessment) { "*" } else { "" })
+  }
+
+  cells
+}
+
+fn is_widened(assessment: Assessment) -> Bool {
+  assessment.window.months > assessment.rule.window_months[0]
+}
+
+// Scores are rounded down, so that a near miss never looks like the target.
+fn score_text(assessment: Assessment) -> Text {
+  count = assessment.tally.count
+  if count == 0 { return "none" }
+  thousandths = i128(assessment.tally.points) * 1000 / count
+  match assessment.measure {
+    :dispatch | :replies =>
+      "{assessment.tally.points}/{count} ({thousandths / 10}.{thousandths % 10}%)"
+    :ratings => "{thousandths / 1000}.{thousandths / 100 % 10}{thousandths / 10 % 10} from {count}"
+  }
+}
+
+fn prospect_lines(prospect: Prospect) -> List<Text> {
+  assessment = prospect.assessment
+  var lines: List<Text> = [window_line(assessment), score_line(assessment)]
+  if prospect.to_avoid_probation is some(need) {
+    lines.push("To avoid probation: {need_text(need, assessment.measure)}")
+  }
+
+  if prospect.for_badge is some(need) {
+    lines.push("To meet the target: {need_text(need, assessment.measure)}")
+  }
+
+  for mistake in prospect.mistakes {
+    lines.push("{effect_text(mistake.effect)}: {event_text(mistake.event)}")
+    lines.push("  {drop_out_text(mistake)}")
+  }
+
+  for event in prospect.open { lines.push("Still open: {event_text(event)}") }
+  lines
+}
+
+fn window_line(assessment: Assessment) -> Text {
+  window = assessment.window
+  widened = if is_widened(assessment) { "widened to " } else { "" }
+  span = "from {window.first} to {window.last} ({widened}{window.months.with_noun("month")})"
+  "Counts {what_counts(assessment.measure)} {span}"
+}
+
+fn score_line(assessment: Assessment) -> Text {
+  rule = assessment.rule
+  var terms = "target {rule.badge}"
+  if rule.probation is some(line) { terms.add(", probation below {line}") }
+  if assessment.grade is :too_few { terms.add(", minimum {rule.minimum}") }
+  "So far: {score_text(assessment)}, {grade_text(assessment.grade)} ({terms})"
+}
+
+fn need_text(need: Need, measure: Measure) -> Text {
+  match need {
+    :good_orders(count, first, last) =>
+      "{more_good(count, measure)}, {dated(measure)} from {first} to {last}"
+    :too_late(count) => "{more_good(count, measure)}, but it's too late for this review"
+    :out_of_reach => "no number of {good_one(measure)}s would do it at this review"
+  }
+}
+
+fn more_good(count: i128, measure: Measure) -> Text {
+  "{count} more {good_one(measure)}" + if count == 1 { "" } else { "s" }
+}
+
+fn drop_out_text(mistake: Mistake) -> Text {
+  var text = "Drops out on {mistake.drop_outs[0].review}"
+  for wider in mistake.drop_outs[1..] {
+    text.add(", or {wider.review} if the window is widened to {wider.months} months")
+  }
+
+  text
+}
+
+fn event_text(event: Event) -> Text {
+  detail = match event.outcome {
+    :open(due) => "due {due}"
+    :on_time => "on time"
+    :late(due, some(done)) => "due {due}, sent {done}"
+    :late(due, none) => "due {due}, not sent"
+    :rated(stars) => "{stars.with_noun("star")}, first rated {event.date}"
+  }
+
+  "{source_text(event.source)}, {detail}"
+}
+
+// An id may have been pasted from a buyer's name.
+fn source_text(source: Source) -> Text {
+  printf.replace_control_chars(match source {
+    :order(id) => "order {id}"
+    :inquiry(id) => "inquiry {id}"
+  })
+}
