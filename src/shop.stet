@@ -14,7 +14,7 @@ pub data InvalidShop { path: Text, reason: Text }
 // A json.Error's own text leaves out the ids in its path, which the seller needs to find the order.
 pub InvalidShop is Shown {
   fn text(self) -> Text {
-    if @path.is_empty() { @reason } else { "{@path}: {@reason}" }
+    if @path.is_empty() { "the file {@reason}" } else { "{@path}: {@reason}" }
   }
 }
 

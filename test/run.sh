@@ -1,0 +1,43 @@
+#!/bin/sh
+# Runs the built program on ten years of a large shop, and checks that "today" is the local day.
+set -e
+
+expect_line() {
+  grep -qF -- "$1" out || { echo "expected '$1' in:"; head -n 20 out; exit 1; }
+}
+
+# There are 500 orders in each month, and 50 of them are late.
+awk 'BEGIN {
+  rule = "\"window_months\": [3, 12], \"widen_below\": 20"
+  print "{\"policy\": {\"reviews\": [\"2017-02-01\"],"
+  print "\"dispatch\": {\"badge\": \"95%\", " rule "},"
+  print "\"replies\": {\"badge\": \"95%\", " rule "},"
+  print "\"ratings\": {\"badge\": \"4.8\", " rule "}},"
+  print "\"records\": {\"orders\": {"
+  for (id = 0; id < 60000; id++) {
+    month = sprintf("%d-%02d", 2017 + int(id / 6000), 1 + int(id / 500) % 12)
+    printf "%s\"%d\": {\"placed\": \"%s-01\", ", (id ? "," : ""), id, month
+    printf "\"ship_by\": \"%s-05\", \"shipped\": \"%s-0%d\", ", month, month, (id % 10 ? 5 : 6)
+    printf "\"messages\": [{\"received\": \"%s-02\", \"answered\": \"%s-03\"}], ", month, month
+    printf "\"ratings\": [{\"given\": \"%s-12\", \"stars\": 5}]}\n", month
+  }
+  print "}}}"
+}' > large.json
+
+"$PROGRAM" large.json --today 2026-12-20 > out
+expect_line 'Standing on 2026-12-20: no badge, by the review of 2026-12-01'
+expect_line 'So far: 1350/1500 (90.0%), below target'
+expect_line 'To meet the target: 1500 more on-time orders'
+
+echo '{"policy": {"reviews": ["2020-01-01"], "dispatch": {"badge": 1, "window_months": [3]}}}' > new.json
+
+# These zones are 26 hours apart, so their dates always differ.
+for zone in EAST-14 WEST+12; do
+  before=$(TZ=$zone date +%F)
+  TZ=$zone "$PROGRAM" new.json > out
+  # Midnight may have passed in between.
+  grep -qF "Standing on $before:" out || expect_line "Standing on $(TZ=$zone date +%F):"
+done
+
+# With no TZ, the program has to be allowed to read the machine's zone.
+(unset TZ; "$PROGRAM" new.json > out)
