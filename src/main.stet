@@ -1,4 +1,6 @@
 // The command, which reads a shop's file and prints its outlook.
+must only panic explicitly
+
 import cli
 import io
 import system

@@ -1,7 +1,7 @@
 // The library's main call: where a shop stands, and what it can expect at a coming review.
 import time { Date }
 import ./calendar { Months, Window }
-import ./events { Event }
+import ./events { Event, Measure }
 import ./recovery
 import ./review { Assessment, Evidence, Review, Standing }
 import ./shop { Shop }
@@ -29,7 +29,7 @@ pub type Need =
   | out_of_reach                                       // No number would do.
 
 // There's a drop-out for each of the rule's windows. After the last one, it's gone for good.
-pub data Mistake { event: Event, effect: Effect, drop_outs: List<DropOut> }
+pub data Mistake { event: Event, effect: Effect, drop_outs: List<DropOut> } where drop_outs.size > 0
 
 // What the forecast review makes of a mistake.
 pub type Effect = too_old | counted | not_mature
@@ -45,33 +45,40 @@ pub fn Outlook.of(shop: Shop, today: Date, not_before: Date? = none) -> Outlook 
 
   history = review.replay(shop, today)
   gathered = review.gather(shop, date, today)
-  expected = review.hold(date, gathered)
+  prospects = gathered.map(evidence => prospect_for(shop, evidence, history, today))
+  standing = review.standing_for(prospects.map(prospect => prospect.assessment.grade))
+  Outlook { today, history, forecast: Forecast { date, standing, prospects } }
+}
 
-  var prospects = List<Prospect>()
-  for at, evidence in gathered {
-    assessment = expected.assessments[at]
-    last_window = history.last().map(latest => latest.assessments[at].window)
-    prospects.push(Prospect {
-      assessment,
-      for_badge: if assessment.grade is :meets_target {
-        none
-      } else {
-        need(evidence, evidence.rule.badge, today)
-      },
-      to_avoid_probation: if assessment.grade is :below_probation {
-        evidence.rule.probation.map(line => need(evidence, line, today))
-      } else {
-        none
-      },
-      mistakes: list_mistakes(shop, evidence, assessment.window, last_window, today),
-      open: oldest_first(evidence.events.filter(event => event.outcome is :open(_))),
-    })
+fn prospect_for(shop: Shop, evidence: Evidence, history: [Review], today: Date) -> Prospect {
+  assessment = review.assess(evidence)
+  var for_badge: Need? = none, to_avoid_probation: Need? = none
+  if assessment.grade is not :meets_target {
+    for_badge = need(evidence, evidence.rule.badge, today)
   }
 
-  Outlook { today, history, forecast: Forecast { date, standing: expected.standing, prospects } }
+  if assessment.grade is :below_probation and evidence.rule.probation is some(line) {
+    to_avoid_probation = need(evidence, line, today)
+  }
+
+  last_window = latest_window(history, evidence.measure)
+  Prospect {
+    assessment,
+    for_badge,
+    to_avoid_probation,
+    mistakes: list_mistakes(shop, evidence, assessment.window, last_window, today),
+    open: oldest_first(evidence.events.filter(event => event.outcome is :open(_))),
+  }
+}
+
+fn latest_window(history: [Review], measure: Measure) -> Window? {
+  latest = try history.last()
+  latest.assessments.first_where(assessment => assessment.measure == measure)?.window
 }
 
 fn need(evidence: Evidence, goal: Target, today: Date) -> Need {
+  require not goal.is_above(evidence.measure.best)
+
   count = recovery.good_needed(evidence.candidates, evidence.rule, goal, evidence.measure.best)
     else return :out_of_reach
 

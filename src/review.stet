@@ -26,7 +26,7 @@ pub data Candidate { window: Window, tally: Tally }
 
 // What a review knows about one measure. The candidates go from the shortest to the widest.
 pub data Evidence { measure: Measure, rule: Rule, events: List<Event>, candidates: List<Candidate> }
-  where candidates.size > 0
+  where candidates.size > 0, not rule.badge.is_above(measure.best)
 
 // Returns every review that has been held, from the first.
 pub fn replay(shop: Shop, today: Date) -> List<Review> {
@@ -54,6 +54,8 @@ pub fn gather(shop: Shop, date: Date, as_of: Date) -> List<Evidence> {
 fn count_in(window: Window, known: [Event]) -> Tally {
   claim result.count
     == known.count(event => window.has(event.date) and event.outcome is not :open(_))
+  claim result.points
+    == known.sum(event => if window.has(event.date) { Int(event.points() else 0) } else { 0 })
 
   earned = known.filter_map(event => if window.has(event.date) { event.points() } else { none })
   Tally { count: earned.size, points: earned.sum(points => Int(points)) }
@@ -125,7 +127,7 @@ fn grade_for(tally: Tally, rule: Rule) -> Grade {
   }
 }
 
-fn standing_for(grades: [Grade]) -> Standing {
+pub fn standing_for(grades: [Grade]) -> Standing {
   if grades.has(:below_probation) { return :probation }
   if grades.all(grade => grade is :meets_target) { :badge } else { :no_badge }
 }
