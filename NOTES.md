@@ -18,3 +18,15 @@
 5. A review counts just the events that are mature and inside its window, and the window is widened
    only when I have too few of them.
 6. A mistake never counts again once the date by which I was told it would be gone has come.
+
+## Other rules
+- A review or a forecast sees what happened up to and including its own day, and ignores records
+  with later dates. A review that falls on today has been held.
+- Of two ratings that an order was given on one day, the one that's listed last holds.
+- An "extension" to a date before `ship_by` changes nothing.
+- A monthly review on a day that a month lacks is held on that month's last day.
+- Ids are compared exactly, and an order and an inquiry may have the same one.
+- Scores are shown rounded down.
+- Mistakes that are too old for both the latest review and the forecast one aren't listed, though a
+  later, wider window could count them again.
+- A review, a window or a reply's deadline outside the years 0 to 9999 is an error.

@@ -1,4 +1,126 @@
 # Shop Badge Outlook
 
-Folds orders, messages and ratings into a small shop's badge or probation standing, and shows when
-old mistakes will drop out of the count.
+A library, with a small command, that folds orders, messages and ratings into a shop's badge or
+probation standing. It replays each monthly review, and shows which orders are hurting the shop,
+when they'll drop out of the count, and how many good ones would meet the target.
+
+    stet build
+    tmp/main examples/potter.json --today 2027-01-08
+
+The report for that potter begins:
+
+```text
+Standing on 2027-01-08: no badge, by the review of 2027-01-01
+  Dispatch: below target
+    order 1018, due 2026-12-14, sent 2026-12-16
+
+Review             Standing  Dispatch         Replies       Ratings
+2026-12-01         badge     12/12 (100.0%)*  2/2 (100.0%)  5.00 from 3*
+2027-01-01         no badge  23/24 (95.8%)    4/4 (100.0%)  4.83 from 6
+2027-02-01 so far  no badge  26/27 (96.2%)    5/5 (100.0%)  4.83 from 6
+* The window was widened for low volume.
+
+Dispatch at the review of 2027-02-01
+  Counts orders due from 2026-11-01 to 2027-01-31 (3 months)
+  So far: 26/27 (96.2%), below target (target 97%, probation below 85%)
+  To meet the target: 7 more on-time orders, due from 2026-11-01 to 2027-01-31
+  Hurting: order 1018, due 2026-12-14, sent 2026-12-16
+    Drops out on 2027-04-01, or 2027-07-01 if the window is widened to 6 months
+  Still open: order 1028, due 2027-01-08
+```
+
+Leave out `--today` to use the local date. `--review 2027-04-01` forecasts the first coming review
+on or after that day, in place of the next one. The command changes no files. It exits with 2 for a
+wrong option, and with 1 for any other failure.
+
+## The shop's file
+
+```json
+{
+  "policy": {
+    "reviews": ["2027-01-01"],
+    "dispatch": {"badge": "95%", "probation": "4/5", "window_months": [3, 12], "widen_below": 20}
+  },
+  "records": {
+    "orders": {"1001": {"placed": "2026-12-01", "ship_by": "2026-12-05", "shipped": "2026-12-04"}}
+  }
+}
+```
+
+[examples/potter.json](examples/potter.json) is a fuller one. An unknown field, a repeated id or an
+impossible date is refused.
+
+**The policy** lists the `reviews`, which go on monthly after the last date, and has a rule for one
+or more of `dispatch`, `replies` and `ratings`. Its `reply_days` is how long an answer may take: 0
+is the same day, and the default is 1.
+
+| In a rule | Meaning | Default |
+|-|-|-|
+| `badge` | The score that the badge needs: a share such as `"95%"` or `"2/3"`, or average stars such as `"4.8"` | required |
+| `probation` | A score below this means probation | none |
+| `window_months` | How far a review looks back, and then any wider windows | required |
+| `widen_below` | A window with fewer events gives way to the next | required with several windows |
+| `minimum` | With fewer events, the measure earns neither the badge nor probation | 1 |
+| `wait_days` | How many more days an event needs to mature, after its deadline or its first rating | 0 |
+
+The badge needs every measure to meet its target. One measure below its line is enough for probation.
+
+**The records** have `orders` by id. Each has `placed` and `ship_by`, and may have `extended_to` (a
+list of dates that the buyer agreed to), `shipped` or `canceled`, `messages` (each with `received`
+and perhaps `answered`) and `ratings` (each with `given` and `stars`). `inquiries` has a list of
+messages for each conversation that has no order.
+
+## How things are counted
+
+- **Dispatch.** An order belongs to its latest agreed date, and is on time if it left by then. One
+  that was canceled by then isn't counted, and one that was canceled later is late.
+- **Replies.** A conversation belongs to the day of its first message, and is judged once, by its
+  first answer.
+- **Ratings.** An order has its latest stars, and belongs to the day that it was first rated. It's
+  listed as hurting if it's below the badge's target.
+- **Maturity.** An event counts once the day of its deadline or rating, and `wait_days` more, have
+  ended. Good ones wait as long as bad ones, and the window moves back to match.
+- **The forecast** uses only what's known today. Open orders and messages count neither way, and can
+  be among the good ones needed. Each measure has its own number. More orders can shorten a widened
+  window and so drop old good ones, which means that going past the number doesn't always keep the
+  target met. Run it again as orders come in.
+
+## The library
+
+`Outlook.of` in [src/outlook.stet](src/outlook.stet) returns all of the report as plain data. Only
+src/main.stet reads a file or the clock. From a module in src/:
+
+```stet
+import time { Date }
+import ./outlook { Outlook }
+import ./shop { Shop }
+
+pub fn is_on_course(shop_json: [u8], today: Date) -> Bool {
+  Outlook.of(Shop.from_json(shop_json), today).forecast.standing is :badge
+}
+```
+
+A `Shop` can also be built directly, from a `Policy` and `Records`.
+
+## What's proved, and what's tested
+
+Proved, for every input:
+- An order gives at most one event in each measure.
+- A parcel is judged late only when every agreed date has gone by without its leaving, and then it
+  always is, unless the order was canceled.
+- A score is compared with the badge's target as an exact fraction. No measure is graded as below
+  the probation line if it's on or above that line, or has too few events.
+- Given what each window counts, the number of good orders that's worked out meets the target, and
+  no smaller one does, even where they'd shorten the window. If there's no number, none would do.
+- A window ends on the last day that's mature, and a review takes the first of its windows that has
+  enough events, or else the last.
+- From the drop-out date for a window on, an event is too old for that window and any shorter one.
+- The project's own code can't overflow or index out of range.
+
+Only tested: that these parts are given the right dates and rules, and that their answers reach the
+report; reading the file and its targets; review dates; judging replies and ratings; the points that
+an event earns and the test of whether it's in a window; the standing that the grades add up to;
+"too late for this review"; and that a drop-out date is the earliest. Besides examples, the tests
+compare random shops with a plain model, enter good orders one by one until a review is passed, and
+replay later reviews to see each mistake drop out. A script runs ten years and 60,000 orders, which
+takes about a second.
