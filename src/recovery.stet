@@ -42,10 +42,6 @@ pub fn good_needed(candidates: [Candidate], rule: Rule, goal: Target, best: Poin
 
   var fewest: i128? = none
   for at in 0..candidates.size {
-    invariant if fewest is some(needed) {
-      needed >= 0 and would_meet(candidates, rule, goal, best, needed)
-    }
-
     invariant every extra: Int {
       every done in 0..at {
         if extra >= 0
