@@ -1,79 +1,17 @@
 // Tries the whole library on random shops: against a plain model, and by taking its advice.
-import random
 import time { Date }
 import ./events { Measure, Source }
-import ./fixtures { day, goal }
+import ./fixtures { day }
 import ./outlook { Need, Outlook }
-import ./policy { Policy, Rule }
 import ./records { Message, Order, Rating }
 import ./review { Assessment, Grade, Standing }
+import ./samples { plus, random_question, random_shop }
 import ./shop { Shop }
-import ./calendar
 import ./target
 
 // By this day, nothing in a random shop is open, and there's time to mend things for July's review.
 const settled = day("2026-06-22")
 const july = day("2026-07-01")
-
-fn plus(date: Date, days: Int) -> Date { date.plus_days(days) else panic("off the calendar") }
-
-fn random_messages(edit rng: random.Rng, from: Date) -> List<Message> {
-  List.filled_by(rng.below(3), _ => {
-    received = plus(from, rng.below(3))
-    Message {
-      received,
-      answered: if rng.below(8) == 0 { none } else { plus(received, rng.below(3)) },
-    }
-  })
-}
-
-fn random_order(edit rng: random.Rng) -> Order {
-  placed = plus(day("2026-02-15"), rng.below(115))
-  ending = rng.below(10)
-  Order {
-    placed,
-    ship_by: plus(placed, 3 + rng.below(3)),
-    extended_to: List.filled_by(rng.below(3), _ => plus(placed, rng.below(12))),
-    shipped: if ending > 1 { plus(placed, rng.below(7)) } else { none },
-    canceled: if ending == 1 { plus(placed, rng.below(12)) } else { none },
-    messages: random_messages(edit rng, placed),
-    ratings: List.filled_by(rng.below(3), _ => Rating {
-      given: plus(placed, rng.below(12)),
-      stars: min(1 + rng.below(12), 5),
-    }),
-  }
-}
-
-fn random_rule(edit rng: random.Rng, badges: [Str], probation: Str) -> Rule {
-  widths: List<List<calendar.Months>> = [[2], [1, 3], [1, 2, 4]]
-  minimum = 1 + rng.below(4)
-  Rule {
-    badge: goal(badges[rng.below(badges.size)]),
-    probation: goal(probation),
-    window_months: widths[rng.below(3)],
-    widen_below: minimum + rng.below(8),
-    minimum,
-    wait_days: u32(rng.below(6)),
-  }
-}
-
-fn random_shop(seed: u64) -> Shop {
-  var rng = random.new(seed)
-  terms = Policy {
-    reviews: [day("2026-03-31"), day("2026-05-01")],
-    reply_days: u32(rng.below(3)),
-    dispatch: random_rule(edit rng, ["80%", "6/7", "100%"], "2/3"),
-    replies: random_rule(edit rng, ["75%", "100%"], "50%"),
-    ratings: random_rule(edit rng, ["4.5", "14/3", "5"], "4"),
-  }
-
-  var made = fixtures.shop_of(List.filled_by(rng.below(30), _ => random_order(edit rng)), terms)
-  for id in 0..3 {
-    made.records.inquiries["{id}"] = random_messages(edit rng, plus(day("2026-03-01"), id * 45))
-  }
-
-  made
-}
 
 data Result { source: Source, date: Date, points: Int }
 
@@ -108,6 +46,32 @@ fn model_rating(source: Source, order: Order, as_of: Date) -> Result? {
   found
 }
 
+// Returns all that's been judged by `as_of`, however old or new it is.
+fn model_results(entered: Shop, measure: Measure, as_of: Date) -> List<Result> {
+  allowed = Int(entered.policy.reply_days)
+  var results = entered.records.orders.filter_map((id, order) => match measure {
+    :dispatch => model_dispatch(:order(id), order, as_of)
+    :replies => model_reply(:order(id), order.messages, allowed, as_of)
+    :ratings => model_rating(:order(id), order, as_of)
+  })
+
+  if measure is :replies {
+    results += entered.records.inquiries.filter_map(
+      (id, messages) => model_reply(:inquiry(id), messages, allowed, as_of)
+    )
+  }
+
+  results
+}
+
+fn model_wait(entered: Shop, found: Assessment) -> Int {
+  Int(found.rule.wait_days) + if found.measure is :replies { entered.policy.reply_days } else { 0 }
+}
+
+fn months_before(date: Date, months: Int) -> Date {
+  date.plus_months(-months) else panic("off the calendar")
+}
+
 // Returns what a review on `date` counts in a window of this length.
 fn model_count(
   entered: Shop,
@@ -116,23 +80,10 @@ fn model_count(
   as_of: Date,
   months: Int,
 ) -> List<Result> {
-  allowed = Int(entered.policy.reply_days)
-  var wait = Int(found.rule.wait_days)
-  var results = entered.records.orders.filter_map((id, order) => match found.measure {
-    :dispatch => model_dispatch(:order(id), order, as_of)
-    :replies => model_reply(:order(id), order.messages, allowed, as_of)
-    :ratings => model_rating(:order(id), order, as_of)
-  })
-
-  if found.measure is :replies {
-    wait += allowed
-    results += entered.records.inquiries.filter_map(
-      (id, messages) => model_reply(:inquiry(id), messages, allowed, as_of)
-    )
-  }
-
-  start = date.plus_months(-months) else panic("off the calendar")
-  results.filter(one => start <= plus(one.date, wait) and plus(one.date, wait) < date)
+  wait = model_wait(entered, found)
+  start = months_before(date, months)
+  model_results(entered, found.measure, as_of)
+    .filter(one => start <= plus(one.date, wait) and plus(one.date, wait) < date)
 }
 
 fn is_below(results: [Result], line: target.Target) -> Bool {
@@ -141,7 +92,13 @@ fn is_below(results: [Result], line: target.Target) -> Bool {
 
 fn check_review(entered: Shop, date: Date, as_of: Date, standing: Standing, all: [Assessment]) {
   terms = entered.policy
-  expect all.map(found => some(found.rule)) == [terms.dispatch, terms.replies, terms.ratings]
+  rules = [
+    (Measure.dispatch, terms.dispatch),
+    (Measure.replies, terms.replies),
+    (Measure.ratings, terms.ratings),
+  ]
+  expect all.map(found => (found.measure, some(found.rule)))
+    == rules.filter(((_, rule)) => rule is not none)
 
   var expected = Standing.badge
   for found in all {
@@ -160,6 +117,11 @@ fn check_review(entered: Shop, date: Date, as_of: Date, standing: Standing, all:
       == counted.filter(one => is_below([one], rule.badge)).map(one => one.source)
 
     is_judged = counted.size >= rule.minimum
+    expect (found.grade is :too_few) == not is_judged
+    expect (found.grade is :meets_target) == (is_judged and not is_below(counted, rule.badge))
+    expect (found.grade is :below_probation)
+      == (is_judged and rule.probation is some(line) and is_below(counted, line))
+
     if is_judged and rule.probation is some(line) and is_below(counted, line) {
       expected = :probation
     }
@@ -172,10 +134,7 @@ fn check_review(entered: Shop, date: Date, as_of: Date, standing: Standing, all:
   expect standing == expected
 }
 
-test "every review and forecast matches a plain model" (seed: u64, days: u8) {
-  entered = random_shop(seed)
-  today = plus(day("2026-04-15"), days)
-  view = Outlook.of(entered, today)
+fn check_outlook(entered: Shop, today: Date, view: Outlook) {
   for held in view.history {
     check_review(entered, held.date, held.date, held.standing, held.assessments)
   }
@@ -188,6 +147,34 @@ test "every review and forecast matches a plain model" (seed: u64, days: u8) {
     coming.standing,
     coming.prospects.map(prospect => prospect.assessment),
   )
+}
+
+test "every review and forecast matches a plain model" (seed: u64, days: u8) {
+  entered = random_shop(seed)
+  today = plus(day("2026-04-15"), days)
+  check_outlook(entered, today, Outlook.of(entered, today))
+}
+
+test "so does a later review, on any schedule" (seed: u64) {
+  asked = random_question(seed)
+  check_outlook(asked.shop, asked.today, asked.ask())
+}
+
+fn is_review_day(announced: [Date], date: Date) -> Bool {
+  last = announced[announced.size - 1]
+  if date <= last { return announced.has(date) }
+  date.day == last.day or (date.day < last.day and plus(date, 1).day == 1)
+}
+
+test "reviews are held on the schedule's days, and the one asked for is forecast" (seed: u64) {
+  asked = random_question(seed)
+  view = asked.ask()
+  days = day("2026-01-01")
+    .through(day("2027-12-31"))
+    .filter(date => is_review_day(asked.shop.policy.reviews, date))
+  expect view.history.map(held => held.date) == days.filter(date => date <= asked.today)
+  expect view.forecast.date
+    == days.first_where(date => asked.today < date and (asked.not_before else date) <= date)
 }
 
 fn good_order(date: Date) -> Order {
@@ -237,6 +224,40 @@ test "a mistake drops out on the stated date" (seed: u64, measure: Measure) {
       stated = mistake.drop_outs.first_where(drop_out => drop_out.months == found.window.months)
         else panic("every window has a date")
       expect found.hurting.has(mistake.event) == (held.date < stated.review)
+    }
+  }
+}
+
+test "every recent mistake is listed, and drops out on its date, on any schedule" (seed: u64) {
+  asked = random_question(seed)
+  view = asked.ask()
+  later = review.replay(asked.shop, day("2027-03-31")).filter(held => held.date > asked.today)
+  for at, prospect in view.forecast.prospects {
+    found = prospect.assessment
+    latest = view.history.last().map(held => held.assessments[at].window) else found.window
+    expected = model_results(asked.shop, found.measure, asked.today)
+      .filter(one => is_below([one], found.rule.badge))
+      .filter(one => one.date >= found.window.first or one.date >= latest.first)
+      .sorted_by(one => one.date)
+    expect prospect.mistakes.map(mistake => mistake.event.source) == expected.map(one => one.source)
+
+    for mistake in prospect.mistakes {
+      expect (mistake.effect is :counted) == found.hurting.has(mistake.event)
+      expect (mistake.effect is :not_mature) == (mistake.event.date > found.window.last)
+      expect mistake.drop_outs.map(drop_out => drop_out.months) == found.rule.window_months
+      for drop_out in mistake.drop_outs {
+        wait = model_wait(asked.shop, found)
+        gone = later.first_where(held => {
+          plus(mistake.event.date, wait) < months_before(held.date, drop_out.months)
+        })
+
+        expect drop_out.review == gone?.date
+      }
+
+      gone_for_good = mistake.drop_outs[mistake.drop_outs.size - 1].review
+      for held in later.filter(held => held.date >= gone_for_good) {
+        expect not held.assessments[at].hurting.any(event => event.source == mistake.event.source)
+      }
     }
   }
 }

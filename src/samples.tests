@@ -1,0 +1,109 @@
+// Random shops, and random questions to ask about them.
+import random
+import time { Date }
+import ./calendar
+import ./fixtures { day, goal }
+import ./outlook { Outlook }
+import ./policy { Policy, Rule }
+import ./records { Message, Order, Rating }
+import ./shop { Shop }
+
+pub fn plus(date: Date, days: Int) -> Date { date.plus_days(days) else panic("off the calendar") }
+
+fn random_messages(edit rng: random.Rng, from: Date) -> List<Message> {
+  List.filled_by(rng.below(3), _ => {
+    received = plus(from, rng.below(3))
+    Message {
+      received,
+      answered: if rng.below(8) == 0 { none } else { plus(received, rng.below(3)) },
+    }
+  })
+}
+
+fn random_order(edit rng: random.Rng) -> Order {
+  placed = plus(day("2026-02-15"), rng.below(115))
+  ending = rng.below(10)
+  Order {
+    placed,
+    ship_by: plus(placed, 3 + rng.below(3)),
+    extended_to: List.filled_by(rng.below(3), _ => plus(placed, rng.below(12))),
+    shipped: if ending > 1 { plus(placed, rng.below(7)) } else { none },
+    canceled: if ending == 1 { plus(placed, rng.below(12)) } else { none },
+    messages: random_messages(edit rng, placed),
+    ratings: List.filled_by(rng.below(3), _ => Rating {
+      given: plus(placed, rng.below(12)),
+      stars: min(1 + rng.below(12), 5),
+    }),
+  }
+}
+
+fn random_rule(edit rng: random.Rng, badges: [Str], probation: Str) -> Rule {
+  widths: List<List<calendar.Months>> = [[2], [1, 3], [1, 2, 4]]
+  minimum = 1 + rng.below(4)
+  Rule {
+    badge: goal(badges[rng.below(badges.size)]),
+    probation: goal(probation),
+    window_months: widths[rng.below(3)],
+    widen_below: minimum + rng.below(8),
+    minimum,
+    wait_days: u32(rng.below(6)),
+  }
+}
+
+pub fn random_shop(seed: u64) -> Shop {
+  var rng = random.new(seed)
+  terms = Policy {
+    reviews: [day("2026-03-31"), day("2026-05-01")],
+    reply_days: u32(rng.below(3)),
+    dispatch: random_rule(edit rng, ["80%", "6/7", "100%"], "2/3"),
+    replies: random_rule(edit rng, ["75%", "100%"], "50%"),
+    ratings: random_rule(edit rng, ["4.5", "14/3", "5"], "4"),
+  }
+
+  var made = fixtures.shop_of(List.filled_by(rng.below(30), _ => random_order(edit rng)), terms)
+  for id in 0..3 {
+    made.records.inquiries["{id}"] = random_messages(edit rng, plus(day("2026-03-01"), id * 45))
+  }
+
+  made
+}
+
+// The arguments of one call of Outlook.of.
+pub data Question { shop: Shop, today: Date, not_before: Date? }
+
+pub fn Question.ask(self) -> Outlook { Outlook.of(@shop, @today, @not_before) }
+
+// The dates may be days or months apart, and the last is often on a day that some months lack.
+fn random_schedule(edit rng: random.Rng) -> List<Date> {
+  var dates: List<Date> = [plus(day("2026-01-01"), rng.below(150))]
+  for _ in 0..rng.below(4) { dates.push(plus(dates[dates.size - 1], 1 + rng.below(75))) }
+  if rng.below(2) == 0 {
+    last = dates[dates.size - 1]
+    dates[dates.size - 1] = last.with_day(max(last.day, 28 + rng.below(4)))
+  }
+
+  dates
+}
+
+// Varies what `random_shop` holds fixed: the schedule, and which rules and lines there are.
+pub fn random_question(seed: u64) -> Question {
+  var entered = random_shop(seed), rng = random.new(~seed)
+  entered.policy.reviews = random_schedule(edit rng)
+  match rng.below(8) {
+    0 => entered.policy.dispatch = none
+    1 => entered.policy.replies = none
+    2 => entered.policy.ratings = none
+    3 => entered.policy.dispatch =
+      entered.policy.dispatch.map(rule => Rule { ..rule, probation: none })
+    else => {}
+  }
+
+  // Windows close in the days before a review, so half of the questions are asked then.
+  var today = plus(day("2026-02-15"), rng.below(150))
+  if rng.below(2) == 0 {
+    today = plus(calendar.review_after(entered.policy.reviews, today), -rng.below(8))
+  }
+
+  not_before = if rng.below(2) == 0 { none } else { plus(today, rng.below(120) - 10) }
+  Question { shop: entered, today, not_before }
+}
