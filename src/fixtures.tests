@@ -1,7 +1,7 @@
 // Short ways to write the values that tests need.
 import time { Date }
 import ./policy { Policy, Rule }
-import ./records { Order, Rating, Records, Stars }
+import ./records { Message, Order, Rating, Records, Stars }
 import ./shop { Shop }
 import ./target { Target }
 
@@ -19,6 +19,17 @@ pub fn late(count: Size, due: Str) -> List<Order> { List.filled(count, unshipped
 
 pub fn rated(stars: Stars, on: Str) -> Order {
   Order { ..shipped(on, on), ratings: [Rating { given: day(on), stars }] }
+}
+
+// An order that earns the best in every measure, all on one date.
+pub fn good_order(date: Date) -> Order {
+  Order {
+    placed: date,
+    ship_by: date,
+    shipped: date,
+    messages: [Message { received: date, answered: date }],
+    ratings: [Rating { given: date, stars: 5 }],
+  }
 }
 
 // Looks at one month, or at three if that has fewer than ten events.

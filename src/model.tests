@@ -1,7 +1,7 @@
 // Tries the whole library on random shops: against a plain model, and by taking its advice.
 import time { Date }
 import ./events { Measure, Source }
-import ./fixtures { day }
+import ./fixtures { day, good_order }
 import ./outlook { Need, Outlook }
 import ./records { Message, Order, Rating }
 import ./review { Assessment, Grade, Standing }
@@ -175,16 +175,6 @@ test "reviews are held on the schedule's days, and the one asked for is forecast
   expect view.history.map(held => held.date) == days.filter(date => date <= asked.today)
   expect view.forecast.date
     == days.first_where(date => asked.today < date and (asked.not_before else date) <= date)
-}
-
-fn good_order(date: Date) -> Order {
-  Order {
-    placed: date,
-    ship_by: date,
-    shipped: date,
-    messages: [Message { received: date, answered: date }],
-    ratings: [Rating { given: date, stars: 5 }],
-  }
 }
 
 // Enters good orders one at a time, until July's review gives the measure one of the wanted grades.
