@@ -26,6 +26,9 @@
 - An "extension" to a date before `ship_by` changes nothing.
 - A monthly review on a day that a month lacks is held on that month's last day.
 - Ids are compared exactly, and an order and an inquiry may have the same one.
+- Once a review's windows have closed, only answers to messages that are still open can help. I'm
+  told the fewest of those that would do, in whichever window has enough of them. "Too late" means
+  that no answers would do, and its number is what new ones would have taken.
 - Scores are shown rounded down.
 - Mistakes that are too old for both the latest review and the forecast one aren't listed, though a
   later, wider window could count them again.

@@ -15,8 +15,13 @@ type Deed = finish(Event) | add(Date)
 // One number of a forecast, with the grades that it promises.
 data Advice { asked: Question, review: Date, prospect: Prospect, need: Need, wanted: List<Grade> }
 
-fn advice_for(seed: u64) -> List<Advice> {
-  asked = random_question(seed)
+// A test gets too few seeds to meet a closed window with open messages, so each gives many shops.
+fn advice_from(seed: u64) -> List<Advice> {
+  var rng = random.new(seed)
+  List.filled_by(40, _ => random_question(u64(rng.below(1 << 48)))).flat_map(advice_for)
+}
+
+fn advice_for(asked: Question) -> List<Advice> {
   coming = asked.ask().forecast
   var found = List<Advice>()
   for prospect in coming.prospects {
@@ -122,7 +127,7 @@ fn Advice.possible(
 
 test "the stated number can still be done within the stated dates, and works" (seed: u64) {
   var rng = random.new(seed)
-  for advice in advice_for(seed) {
+  for advice in advice_from(seed) {
     :good_orders(count, first, last) = advice.need else continue
     deeds = advice.possible(edit rng, first, last, Int(count))
     expect deeds.size >= count
@@ -131,13 +136,13 @@ test "the stated number can still be done within the stated dates, and works" (s
 }
 
 test "the first and last of the stated dates count, and the days beyond them don't" (seed: u64) {
-  for advice in advice_for(seed) {
+  for advice in advice_from(seed) {
     :good_orders(count, first, last) = advice.need else continue
     for date in [first, last] {
       expect advice.is_met_by(List.filled(Int(count), Deed.add(date)))
     }
 
-    all_but_one = List.filled(Int(count) - 1, Deed.add(last))
+    all_but_one = List.filled(Int(count) - 1, Deed.add(first))
     expect not advice.is_met_by(all_but_one + [Deed.add(plus(last, 1))])
 
     // An earlier day may be in a wider window.
@@ -149,7 +154,7 @@ test "the first and last of the stated dates count, and the days beyond them don
 
 test "nothing less works, and nothing at all once it's too late or out of reach" (seed: u64) {
   var rng = random.new(seed)
-  for advice in advice_for(seed) {
+  for advice in advice_from(seed) {
     window = advice.prospect.assessment.window
     newest_first = advice.prospect.open.filter(event => event.date <= window.last).reversed()
     plans = [

@@ -3,7 +3,7 @@ import time { Date }
 import ./calendar { Months, Window }
 import ./events { Event, Measure }
 import ./recovery
-import ./review { Assessment, Evidence, Review, Standing }
+import ./review { Assessment, Candidate, Evidence, Review, Standing }
 import ./shop { Shop }
 import ./target { Target }
 
@@ -82,12 +82,32 @@ fn need(evidence: Evidence, goal: Target, today: Date) -> Need {
   count = recovery.good_needed(evidence.candidates, evidence.rule, goal, evidence.measure.best)
     else return :out_of_reach
 
-  // Once the window has closed, only messages that came in time and are still open can help.
   shortest = evidence.candidates[0].window
-  still_open =
-    evidence.events.count(event => event.outcome is :open(_) and shortest.has(event.date))
-  if shortest.last < today and count > still_open { return :too_late(count) }
-  :good_orders(count, shortest.first, shortest.last)
+  if today <= shortest.last { return :good_orders(count, shortest.first, shortest.last) }
+  open_needed(evidence, goal) else :too_late(count)
+}
+
+// Once the windows have closed, only messages that came in time and are still open can help. If an
+// answer may take longer than a window lasts, some of those may be in a wider window alone.
+fn open_needed(evidence: Evidence, goal: Target) -> Need? {
+  require not goal.is_above(evidence.measure.best)
+
+  best = evidence.measure.best
+  for at, candidate in evidence.candidates {
+    Candidate { window, tally } = candidate
+    still_open =
+      evidence.events.count(event => event.outcome is :open(_) and window.has(event.date))
+    if recovery.good_needed(evidence.candidates[at..], evidence.rule, goal, best) is some(count)
+        and count <= still_open {
+      return :good_orders(count, window.first, window.last)
+    }
+
+    // No message that's older than a late one is still open. So any window that's passed over is
+    // flawless, and it does no harm if the answers make the review choose that one.
+    if tally.points < tally.count * best { break }
+  }
+
+  none
 }
 
 // Lists the mistakes that were behind today's standing, and all that have come since.

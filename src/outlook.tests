@@ -56,6 +56,41 @@ test "a message that's still open can help after the window has closed" {
   expect prospect_on("2026-06-30", entered).for_badge is some(:good_orders(1, _, _))
 }
 
+// Allows 45 days for an answer. July's windows go back from May 16, to April 17 or February 15.
+fn slow_replies(unanswered: [Str]) -> Shop {
+  replies = Rule { badge: fixtures.goal("50%"), window_months: [1, 3], widen_below: 2 }
+  var entered = shop_of([], Policy { reviews: [day("2026-07-01")], reply_days: 45, replies })
+  for at, received in unanswered {
+    entered.records.inquiries["{at}"] = [Message { received: day(received) }]
+  }
+
+  entered
+}
+
+test "so can one that's only in a wider window" {
+  expect prospect_on("2026-05-20", slow_replies(["2026-03-20", "2026-04-10"])).for_badge
+    == :good_orders(1, day("2026-02-15"), day("2026-05-16"))
+}
+
+test "it may take more old messages than it would have taken new ones" {
+  overdue: List<Str> = ["2026-03-20", "2026-03-20", "2026-03-20"]
+  two_open = slow_replies(overdue + ["2026-04-10", "2026-04-10"])
+  expect prospect_on("2026-05-20", two_open).for_badge == :too_late(2)
+
+  three_open = slow_replies(overdue + ["2026-04-10", "2026-04-10", "2026-04-10"])
+  expect prospect_on("2026-05-20", three_open).for_badge
+    == :good_orders(3, day("2026-02-15"), day("2026-05-16"))
+}
+
+test "an answer that would shorten the window and then miss the target doesn't help" {
+  var entered = slow_replies(["2026-04-20", "2026-04-20", "2026-05-10"])
+  entered.policy.replies = entered.policy.replies.map(rule => Rule { ..rule, widen_below: 3 })
+  entered.records.inquiries["old"] = [
+    Message { received: day("2026-03-01"), answered: day("2026-03-01") },
+  ]
+  expect prospect_on("2026-06-10", entered).for_badge == :too_late(2)
+}
+
 test "a perfect target is out of reach after a recent mistake" {
   terms = policy_of(Rule { ..usual_rule(), badge: fixtures.goal("100%") })
   expect prospect_on("2026-06-20", shop_of(late(1, "2026-06-10"), terms)).for_badge == :out_of_reach

@@ -85,7 +85,20 @@ fn random_schedule(edit rng: random.Rng) -> List<Date> {
   dates
 }
 
-// Varies what `random_shop` holds fixed: the schedule, and which rules and lines there are.
+// Leaves many messages open, by allowing an answer up to three months and often taking that long.
+fn slow_down_replies(edit rng: random.Rng, edit entered: Shop) {
+  allowed = rng.below(90)
+  entered.policy.reply_days = u32(allowed)
+  for _, edit order in entered.records.orders {
+    order.messages = order.messages.map(message => Message {
+      ..message,
+      answered: plus(message.received, allowed / 2 + rng.below(allowed + 2)),
+    })
+  }
+}
+
+// Varies what `random_shop` holds fixed: the schedule, the time for a reply, and which rules and
+// lines there are.
 pub fn random_question(seed: u64) -> Question {
   var entered = random_shop(seed), rng = random.new(~seed)
   entered.policy.reviews = random_schedule(edit rng)
@@ -97,6 +110,8 @@ pub fn random_question(seed: u64) -> Question {
       entered.policy.dispatch.map(rule => Rule { ..rule, probation: none })
     else => {}
   }
+
+  if rng.below(3) == 0 { slow_down_replies(edit rng, edit entered) }
 
   // Windows close in the days before a review, so half of the questions are asked then.
   var today = plus(day("2026-02-15"), rng.below(150))
