@@ -49,7 +49,11 @@ pub fn reviews_through(schedule: Schedule, today: Date) -> List<Date> {
 // The days whose events count at a review, including `first` and `last`.
 pub data Window { months: Months, first: Date, last: Date }
 
-pub fn Window.has(self, day: Date) -> Bool { @first <= day and day <= @last }
+pub fn Window.has(self, day: Date) -> Bool {
+  claim result == (time.days_between(@first, day) >= 0 and time.days_between(day, @last) >= 0)
+
+  @first <= day and day <= @last
+}
 
 // An event is mature once its own day and `maturity_days` more have ended. The whole window moves
 // back by that much, so an event that's too new for one review isn't too old for the next.

@@ -24,6 +24,11 @@ pub data Event { source: Source, date: Date, outcome: Outcome }
 
 // Returns none while the event is open, since it then counts neither for the shop nor against it.
 pub fn Event.points(self) -> Points? {
+  claim (result is none) == (@outcome is :open(_))
+  claim if @outcome is :on_time { result == 1 }
+  claim if @outcome is :late(_, _) { result == 0 }
+  claim if @outcome is :rated(stars) { result == stars }
+
   match @outcome {
     :open(_) => none
     :on_time => 1

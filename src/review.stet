@@ -82,6 +82,11 @@ pub spec fn earns_badge(rule: Rule, points: Int, count: Int) -> Bool {
   count >= rule.minimum and target.reaches(points, count, rule.badge)
 }
 
+// Nobody is put on probation for having few orders, or for a score that's on the line.
+pub spec fn earns_probation(rule: Rule, points: Int, count: Int) -> Bool {
+  count >= rule.minimum and rule.probation is some(line) and not target.reaches(points, count, line)
+}
+
 pub fn assess(evidence: Evidence) -> Assessment {
   claim every at, candidate in evidence.candidates {
     if is_chosen(evidence.candidates, at, evidence.rule.widen_below, 0) {
@@ -107,16 +112,15 @@ pub fn assess(evidence: Evidence) -> Assessment {
 }
 
 pub fn hurts(event: Event, rule: Rule) -> Bool {
+  claim result == (event.points() is some(points) and not target.reaches(points, 1, rule.badge))
+
   event.points() is some(points) and rule.badge.is_above(points)
 }
 
 fn grade_for(tally: Tally, rule: Rule) -> Grade {
-  // Nobody is put on probation for having few orders, or for a score that's on the line.
-  claim if result is :below_probation {
-    tally.count >= rule.minimum
-      and rule.probation is some(line)
-      and not target.reaches(tally.points, tally.count, line)
-  }
+  claim (result is :too_few) == (tally.count < rule.minimum)
+  claim (result is :meets_target) == earns_badge(rule, tally.points, tally.count)
+  claim (result is :below_probation) == earns_probation(rule, tally.points, tally.count)
 
   if tally.count < rule.minimum { return :too_few }
   if tally.meets(rule.badge) { return :meets_target }
@@ -128,6 +132,9 @@ fn grade_for(tally: Tally, rule: Rule) -> Grade {
 }
 
 pub fn standing_for(grades: [Grade]) -> Standing {
+  claim (result is :probation) == any grade in grades { grade is :below_probation }
+  claim (result is :badge) == every grade in grades { grade is :meets_target }
+
   if grades.has(:below_probation) { return :probation }
   if grades.all(grade => grade is :meets_target) { :badge } else { :no_badge }
 }

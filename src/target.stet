@@ -63,8 +63,14 @@ pub fn Tally.meets(self, target: Target) -> Bool {
   i128(@points) * target.denominator >= i128(target.numerator) * @count
 }
 
-pub fn Target.is_above(self, points: Points) -> Bool { not Tally { count: 1, points }.meets(self) }
+pub fn Target.is_above(self, points: Points) -> Bool {
+  claim result == (@numerator > points * @denominator)
+
+  not Tally { count: 1, points }.meets(self)
+}
 
 pub fn Target.is_at_most(self, other: Target) -> Bool {
+  claim result == reaches(other.numerator, other.denominator, self)
+
   i128(@numerator) * other.denominator <= i128(other.numerator) * @denominator
 }
