@@ -23,6 +23,26 @@ test "a target that's written as a JSON number is still exact" {
     == (48, 10)
 }
 
+type Places = Int where 1 <= it <= 16
+
+fn fraction_of(found: policy.Rule?) -> (Int, Int)? {
+  found.map(given => (given.badge.numerator, given.badge.denominator))
+}
+
+test "every digit of a target gets through the file" (digits: u64, places: Places) {
+  scale = Int(10).pow(places)
+  part = Int(digits % u64(scale))
+  decimals = part.zero_pad(places)
+
+  // A float couldn't hold the longest of these.
+  stars = each("4.{decimals}", `"4.` + decimals + `"`)
+  rated = Shop.from_json(with_rules(`, "ratings": {"window_months": [3], "badge": ` + stars + "}"))
+  expect fraction_of(rated.policy.ratings) == (4 * scale + part, scale)
+
+  sent = Shop.from_json(with_dispatch(`"window_months": [3], "badge": "97.` + decimals + `%"`))
+  expect fraction_of(sent.policy.dispatch) == (97 * scale + part, 100 * scale)
+}
+
 test "an order can't be entered twice" {
   expect refusal(with_orders(mug(""))) == "accepted"
   expect refusal(with_orders("{mug("")}, {mug("")}")) == "records.orders.mug: appears twice"

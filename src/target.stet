@@ -26,6 +26,13 @@ pub Target is FromText {
   misfit = "must be a target such as 95%, 4.8 or 2/3"
 
   fn read(text: Str) -> Target? {
+    // A target is the very fraction that was written, and any that can be held is accepted.
+    claim (result is not none) == (meaning(text) is some(meant) and fits(meant) and meant.below > 0)
+    claim if result is some(target) {
+      meaning(text) == Fraction { above: target.numerator, below: target.denominator }
+        and target.written == text
+    }
+
     (numerator, denominator) = try read_fraction(text)
     Target {
       numerator: try Numerator.of(numerator),
@@ -34,6 +41,37 @@ pub Target is FromText {
     }
   }
 }
+
+spec data Fraction { above: Int, below: Int }
+
+// What a text such as 2/3, 97.5% or 4.85 stands for, or none if it has another form.
+spec fn meaning(text: [u8]) -> Fraction? {
+  if text.cut('/') is (above, some(below)) {
+    if above.size == 0 or below.size == 0 or not is_digits(above) or not is_digits(below) {
+      return none
+    }
+
+    return Fraction { above: value_of_digits(above, 10), below: value_of_digits(below, 10) }
+  }
+
+  if text.last() != '%' { return decimal_meaning(text) }
+  percent = try decimal_meaning(text[..text.size - 1])
+  Fraction { above: percent.above, below: percent.below * 100 }
+}
+
+spec fn decimal_meaning(text: [u8]) -> Fraction? {
+  (whole, rest) = text.cut('.')
+  places = rest else []
+  if whole.size + places.size == 0 or not is_digits(whole) or not is_digits(places) { return none }
+  scale = Int(10).power(places.size)
+  Fraction { above: value_of_digits(whole, 10) * scale + value_of_digits(places, 10), below: scale }
+}
+
+spec fn is_digits(text: [u8]) -> Bool {
+  every byte in text { '0' <= byte <= '9' }
+}
+
+spec fn fits(fraction: Fraction) -> Bool { fraction.above < 1 << 63 and fraction.below < 1 << 63 }
 
 fn read_fraction(text: Str) -> (Int, Int)? {
   if text.cut('/') is (above, some(below)) {
@@ -46,9 +84,20 @@ fn read_fraction(text: Str) -> (Int, Int)? {
 }
 
 fn read_decimal(text: Str) -> (Int, Int)? {
+  claim (result is not none) == (decimal_meaning(text) is some(meant) and fits(meant))
+  claim if result is some((above, below)) { decimal_meaning(text) == Fraction { above, below } }
+
   (whole, rest) = text.cut('.')
   places = rest else ""
+  proof digits_join(whole, places)
   (try "{whole}{places}".parse_digits(10), try Int(10).checked_pow(places.size))
+}
+
+proof fn digits_join(whole: [u8], places: [u8]) {
+  claim value_of_digits(whole + places, 10)
+    == value_of_digits(whole, 10) * Int(10).power(places.size) + value_of_digits(places, 10)
+
+  if places.size > 0 { digits_join(whole, places[..places.size - 1]) }
 }
 
 // Whether points / count is at least the target.
