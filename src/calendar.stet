@@ -21,9 +21,18 @@ pub fn is_rising<T: Ordered>(items: [T]) -> Bool {
   every at in 1..items.size { items[at - 1] < items[at] }
 }
 
+pub spec fn is_review_day(schedule: Schedule, day: Date) -> Bool {
+  last = schedule[schedule.size - 1]
+  schedule.has(day)
+    or (last < day and day.day == min(last.day, time.month_length(day.year, day.month)))
+}
+
 // Returns the date of the first review that's later than `day`.
 pub fn review_after(schedule: Schedule, day: Date) -> Date {
-  claim if succeeds { day < result }
+  claim if succeeds { day < result and is_review_day(schedule, result) }
+  claim every other: Date {
+    if day < other and is_review_day(schedule, other) { succeeds and result <= other }
+  }
 
   if schedule.first_where(review => day < review) is some(announced) { return announced }
 
@@ -37,8 +46,21 @@ pub fn review_after(schedule: Schedule, day: Date) -> Date {
 
 // Returns the dates of the reviews that have been held, including one that's held today.
 pub fn reviews_through(schedule: Schedule, today: Date) -> List<Date> {
+  claim if succeeds {
+    every day: Date {
+      result.has(day) == (day <= today and is_review_day(schedule, day))
+    }
+  }
+
+  claim if succeeds { is_rising(result) }
+
   var held = List<Date>(), review = schedule[0]
   while review <= today {
+    invariant is_review_day(schedule, review) and is_rising(held)
+    invariant every day: Date {
+      held.has(day) == (day < review and day <= today and is_review_day(schedule, day))
+    }
+
     held.push(review)
     review = review_after(schedule, review)
   }
@@ -98,8 +120,25 @@ pub fn drop_out(
     }
   }
 
+  // No coming review before that one finds it too old.
+  claim if succeeds { today < result and is_review_day(schedule, result) }
+  claim if succeeds {
+    every sooner: Date {
+      if today < sooner and sooner < result and is_review_day(schedule, sooner) {
+        not is_too_old(day, sooner, months, maturity_days)
+      }
+    }
+  }
+
   var review = review_after(schedule, today)
   while window_before(review, months, maturity_days).first <= day {
+    invariant today < review and is_review_day(schedule, review)
+    invariant every sooner: Date {
+      if today < sooner and sooner < review and is_review_day(schedule, sooner) {
+        not is_too_old(day, sooner, months, maturity_days)
+      }
+    }
+
     review = review_after(schedule, review)
   }
 
