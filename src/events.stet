@@ -3,6 +3,7 @@ import time { Date }
 import ./calendar { OffCalendar }
 import ./records { Message, Order, Rating, Records, Stars }
 import ./target { Points }
+import ./verdicts { Verdict }
 
 // `best` is what a good order earns.
 pub table Measure | best: Points {
@@ -37,6 +38,20 @@ pub fn Event.points(self) -> Points? {
   }
 }
 
+pub spec fn verdict_of(event: Event?) -> Verdict? {
+  Event { source, date, outcome } = try event
+  match outcome {
+    :open(_) => none
+    :on_time => Verdict { source, date, points: 1 }
+    :late(_, _) => Verdict { source, date, points: 0 }
+    :rated(stars) => Verdict { source, date, points: stars }
+  }
+}
+
+pub spec fn verdicts_of(events: [Event]) -> [Verdict] {
+  events.filter_map(event => verdict_of(event))
+}
+
 // Returns the events of one measure as they stood on the day `as_of`.
 pub fn of_measure(records: Records, measure: Measure, reply_days: u32, as_of: Date) -> List<Event> {
   // An order counts at most once in each measure.
@@ -44,11 +59,19 @@ pub fn of_measure(records: Records, measure: Measure, reply_days: u32, as_of: Da
     every id: Text { result.count(event => event.source == :order(id)) <= 1 }
   }
 
+  claim if succeeds {
+    verdicts_of(result) == verdicts.on_records(records, measure, reply_days, as_of)
+  }
+
   var events = List<Event>()
   for id, order in records.orders {
     invariant every other: Text {
       events.count(event => event.source == :order(other)) <= Int(not _rest.has(other))
     }
+
+    invariant verdicts_of(events)
+        + verdicts.on_orders(_rest.entry_list(), measure, reply_days, as_of)
+      == verdicts.on_orders(records.orders.entry_list(), measure, reply_days, as_of)
 
     found = match measure {
       :dispatch => dispatch(:order(id), order, as_of)
@@ -61,6 +84,9 @@ pub fn of_measure(records: Records, measure: Measure, reply_days: u32, as_of: Da
 
   if measure is :replies {
     for id, messages in records.inquiries {
+      invariant verdicts_of(events) + verdicts.on_inquiries(_rest.entry_list(), reply_days, as_of)
+        == verdicts.on_records(records, measure, reply_days, as_of)
+
       if first_reply(:inquiry(id), messages, reply_days, as_of) is some(event) {
         events.push(event)
       }
@@ -86,6 +112,7 @@ fn dispatch(take source: Source, order: Order, as_of: Date) -> Event? {
   spec is_late = result is some(event) and event.outcome is :late(_, _)
   claim if is_late { missed_every_date(order, as_of) }
   claim if missed_every_date(order, as_of) and order.canceled is none { is_late }
+  claim verdict_of(result) == verdicts.on_dispatch(old source, order, as_of)
 
   if as_of < order.placed { return none }
   due = agreed_date(order)
@@ -100,6 +127,10 @@ fn agreed_date(order: Order) -> Date {
 
 // A conversation is judged once, by the time from its first message to its first answer.
 fn first_reply(take source: Source, messages: [Message], reply_days: u32, as_of: Date) -> Event? {
+  claim if succeeds {
+    verdict_of(result) == verdicts.on_reply(old source, messages, reply_days, as_of)
+  }
+
   opened = try known_on(as_of, messages.map(message => message.received).min())
   answered = messages.filter_map(message => message.answered).min()
   due = opened.plus_days(reply_days) else fail OffCalendar {}
@@ -108,6 +139,8 @@ fn first_reply(take source: Source, messages: [Message], reply_days: u32, as_of:
 
 // A changed rating keeps its first date, so that a buyer can't hold it in the window.
 fn latest_rating(take source: Source, ratings: [Rating], as_of: Date) -> Event? {
+  claim verdict_of(result) == verdicts.on_rating(old source, ratings, as_of)
+
   known = ratings.filter(rating => rating.given <= as_of).sorted_by(rating => rating.given)
   first = try known.first()
   latest = try known.last()
