@@ -99,7 +99,7 @@ pub fn window_before(review: Date, months: Months, maturity_days: Size) -> Windo
 }
 
 // Whether an event of this day was already mature `months` before the review.
-spec fn is_too_old(day: Date, review: Date, months: Months, maturity_days: Int) -> Bool {
+pub spec fn is_too_old(day: Date, review: Date, months: Months, maturity_days: Int) -> Bool {
   review.plus_months(-months) is some(start) and time.days_between(day, start) > maturity_days
 }
 

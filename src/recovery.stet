@@ -3,27 +3,27 @@
 // More isn't always better. Good orders add volume, which can shorten the window, and that drops
 // older orders, both good and bad. So each window is tried, and the smallest answer wins.
 import ./policy { Rule }
-import ./review { Candidate, is_chosen }
+import ./review { Candidate, scores_of }
+import ./rules { Score, is_chosen }
 import ./target { Points, Tally, Target }
 
 // Whether the review would find the target met, with `extra` more events that each earn `best`.
 // They're recent, so they're in every window.
 pub spec fn would_meet(
-  candidates: [Candidate],
+  scores: [Score],
   rule: Rule,
   goal: Target,
   best: Points,
   extra: Int,
 ) -> Bool {
-  any at, candidate in candidates {
-    is_chosen(candidates, at, rule.widen_below, extra)
-      and suffices(candidate.tally, rule, goal, best, extra)
+  any at, score in scores {
+    is_chosen(scores, at, rule.widen_below, extra) and suffices(score, rule, goal, best, extra)
   }
 }
 
-spec fn suffices(tally: Tally, rule: Rule, goal: Target, best: Points, extra: Int) -> Bool {
-  tally.count + extra >= rule.minimum
-    and target.reaches(tally.points + extra * best, tally.count + extra, goal)
+spec fn suffices(score: Score, rule: Rule, goal: Target, best: Points, extra: Int) -> Bool {
+  score.count + extra >= rule.minimum
+    and target.reaches(score.points + extra * best, score.count + extra, goal)
 }
 
 // Returns none if no number would do, which takes a perfect target and a recent mistake.
@@ -31,22 +31,22 @@ pub fn good_needed(candidates: [Candidate], rule: Rule, goal: Target, best: Poin
   require not goal.is_above(best)
 
   claim if result is some(needed) {
-    needed >= 0 and would_meet(candidates, rule, goal, best, needed)
+    needed >= 0 and would_meet(scores_of(candidates), rule, goal, best, needed)
   }
 
-  claim every extra: Int {
-    if extra >= 0 and would_meet(candidates, rule, goal, best, extra) {
+  claim every extra: i128 {
+    if extra >= 0 and would_meet(scores_of(candidates), rule, goal, best, extra) {
       result is some(needed) and needed <= extra
     }
   }
 
   var fewest: i128? = none
   for at in 0..candidates.size {
-    invariant every extra: Int {
+    invariant every extra: i128 {
       every done in 0..at {
         if extra >= 0
-            and is_chosen(candidates, done, rule.widen_below, extra)
-            and suffices(candidates[done].tally, rule, goal, best, extra) {
+            and is_chosen(scores_of(candidates), done, rule.widen_below, extra)
+            and suffices(scores_of(candidates)[done], rule, goal, best, extra) {
           fewest is some(needed) and needed <= extra
         }
       }
@@ -65,14 +65,14 @@ fn needed_with(candidates: [Candidate], at: Size, rule: Rule, goal: Target, best
 
   claim if result is some(needed) {
     needed >= 0
-      and is_chosen(candidates, at, rule.widen_below, needed)
-      and suffices(candidates[at].tally, rule, goal, best, needed)
+      and is_chosen(scores_of(candidates), at, rule.widen_below, needed)
+      and suffices(scores_of(candidates)[at], rule, goal, best, needed)
   }
 
-  claim every extra: Int {
+  claim every extra: i128 {
     if extra >= 0
-        and is_chosen(candidates, at, rule.widen_below, extra)
-        and suffices(candidates[at].tally, rule, goal, best, extra) {
+        and is_chosen(scores_of(candidates), at, rule.widen_below, extra)
+        and suffices(scores_of(candidates)[at], rule, goal, best, extra) {
       result is some(needed) and needed <= extra
     }
   }
@@ -93,7 +93,7 @@ fn shortfall(tally: Tally, goal: Target, best: Points) -> i128? {
   require not goal.is_above(best)
 
   claim if result is some(needed) { needed >= 0 }
-  claim every extra: Int {
+  claim every extra: i128 {
     if extra >= 0 {
       target.reaches(tally.points + extra * best, tally.count + extra, goal)
         == (result is some(needed) and needed <= extra)

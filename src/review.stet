@@ -1,10 +1,12 @@
 // Holds one review: counts each measure's events, grades them, and decides the shop's standing.
 import time { Date }
 import ./calendar { Window }
-import ./events { Event, Measure }
+import ./events { Event, Measure, verdicts_of }
 import ./policy { Rule }
+import ./rules { Case, Score, is_chosen }
 import ./shop { Shop }
 import ./target { Tally }
+import ./verdicts { Verdict }
 
 pub type Grade = meets_target | too_few | below_target | below_probation
 pub type Standing = badge | no_badge | probation
@@ -28,27 +30,88 @@ pub data Candidate { window: Window, tally: Tally }
 pub data Evidence { measure: Measure, rule: Rule, events: List<Event>, candidates: List<Candidate> }
   where candidates.size > 0, not rule.badge.is_above(measure.best)
 
+pub spec fn score_in(tally: Tally) -> Score { Score { count: tally.count, points: tally.points } }
+
+pub spec fn scores_of(candidates: [Candidate]) -> [Score] {
+  candidates.map(candidate => score_in(candidate.tally))
+}
+
+pub spec fn Evidence.case(self, shop: Shop, date: Date, as_of: Date) -> Case {
+  Case { shop, measure: @measure, rule: @rule, review: date, as_of }
+}
+
+// Whether these are the case's real events, windows and scores.
+pub spec fn Evidence.is_for(self, case: Case) -> Bool {
+  @measure == case.measure
+    and @rule == case.rule
+    and verdicts_of(@events) == case.judged()
+    and scores_of(@candidates) == case.scores()
+    and every at, months in @rule.window_months { case.has_window(months, @candidates[at].window) }
+}
+
+pub spec fn is_gathered(gathered: [Evidence], shop: Shop, date: Date, as_of: Date) -> Bool {
+  gathered.map(evidence => evidence.measure) == rules.judged_measures(shop.policy)
+    and every evidence in gathered {
+      rules.rule_for(shop.policy, evidence.measure) == evidence.rule
+        and evidence.is_for(evidence.case(shop, date, as_of))
+    }
+}
+
 // Returns every review that has been held, from the first.
 pub fn replay(shop: Shop, today: Date) -> List<Review> {
-  calendar.reviews_through(shop.policy.reviews, today)
-    .map(date => hold(date, gather(shop, date, date)))
+  claim if succeeds {
+    every held in result {
+      rules.is_reviewed(shop, held.date, held.date, held.assessments, held.standing)
+    }
+  }
+
+  calendar.reviews_through(shop.policy.reviews, today).map(date => held_on(shop, date))
+}
+
+fn held_on(shop: Shop, date: Date) -> Review {
+  claim if succeeds {
+    result.date == date and rules.is_reviewed(shop, date, date, result.assessments, result.standing)
+  }
+
+  hold(date, gather(shop, date, date))
 }
 
 // Collects the evidence for a review on `date`, from what had happened by the day `as_of`.
 pub fn gather(shop: Shop, date: Date, as_of: Date) -> List<Evidence> {
+  claim if succeeds { is_gathered(result, shop, date, as_of) }
+
   var gathered = List<Evidence>()
   for measure in Measure.all {
     rule = shop.policy.rule(measure) else continue
-    known = events.of_measure(shop.records, measure, shop.policy.reply_days, as_of)
-    candidates = rule.window_months.map(months => {
-      window = calendar.window_before(date, months, shop.policy.maturity_days(measure, rule))
-      Candidate { window, tally: count_in(window, known) }
-    })
-
-    gathered.push(Evidence { measure, rule, events: known, candidates })
+    gathered.push(gather_one(shop, measure, rule, date, as_of))
   }
 
   gathered
+}
+
+fn gather_one(shop: Shop, measure: Measure, rule: Rule, date: Date, as_of: Date) -> Evidence {
+  require not rule.badge.is_above(measure.best)
+
+  claim if succeeds {
+    result.is_for(Case { shop, measure, rule, review: date, as_of })
+  }
+
+  known = events.of_measure(shop.records, measure, shop.policy.reply_days, as_of)
+  candidates = rule.window_months.map(months => {
+    window = calendar.window_before(date, months, shop.policy.maturity_days(measure, rule))
+    Candidate { window, tally: count_in(window, known) }
+  })
+
+  spec case = Case { shop, measure, rule, review: date, as_of }
+  prove every at, months in rule.window_months { case.has_window(months, candidates[at].window) }
+
+  prove every at, months in rule.window_months {
+    score_in(candidates[at].tally) == rules.score_of(case.counted(months))
+  } by {
+    window_is_covered(case, months, candidates[at].window)
+  }
+
+  Evidence { measure, rule, events: known, candidates }
 }
 
 fn count_in(window: Window, known: [Event]) -> Tally {
@@ -56,6 +119,9 @@ fn count_in(window: Window, known: [Event]) -> Tally {
     == known.count(event => window.has(event.date) and event.outcome is not :open(_))
   claim result.points
     == known.sum(event => if window.has(event.date) { Int(event.points() else 0) } else { 0 })
+  claim score_in(result) == rules.score_of(within(window, verdicts_of(known))) by {
+    events_add_up(window, known)
+  }
 
   earned = known.filter_map(event => if window.has(event.date) { event.points() } else { none })
   Tally { count: earned.size, points: earned.sum(points => Int(points)) }
@@ -70,37 +136,30 @@ pub fn hold(date: Date, evidence: [Evidence]) -> Review {
   }
 }
 
-// Whether a review would use the candidate at `at`, if every window had `extra` more events. It
-// uses the shortest one that has enough, or else the widest.
-pub spec fn is_chosen(candidates: [Candidate], at: Int, enough: Int, extra: Int) -> Bool {
-  0 <= at < candidates.size
-    and (at == candidates.size - 1 or candidates[at].tally.count + extra >= enough)
-    and every shorter in 0..at { candidates[shorter].tally.count + extra < enough }
-}
-
-pub spec fn earns_badge(rule: Rule, points: Int, count: Int) -> Bool {
-  count >= rule.minimum and target.reaches(points, count, rule.badge)
-}
-
-// Nobody is put on probation for having few orders, or for a score that's on the line.
-pub spec fn earns_probation(rule: Rule, points: Int, count: Int) -> Bool {
-  count >= rule.minimum and rule.probation is some(line) and not target.reaches(points, count, line)
-}
-
 pub fn assess(evidence: Evidence) -> Assessment {
   claim every at, candidate in evidence.candidates {
-    if is_chosen(evidence.candidates, at, evidence.rule.widen_below, 0) {
+    if is_chosen(scores_of(evidence.candidates), at, evidence.rule.widen_below, 0) {
       result.window == candidate.window and result.tally == candidate.tally
     }
   }
 
   claim (result.grade is :meets_target)
-    == earns_badge(evidence.rule, result.tally.points, result.tally.count)
+    == rules.earns_badge(evidence.rule, result.tally.points, result.tally.count)
+  claim every case: Case {
+    if evidence.is_for(case) { case.is_assessed(result) }
+  }
 
   rule = evidence.rule
   chosen = evidence.candidates.find_where(candidate => candidate.tally.count >= rule.widen_below)
     else (evidence.candidates.size - 1)
   Candidate { window, tally } = evidence.candidates[chosen]
+  proof hurting_is_listed(window, rule, evidence.events)
+  prove every case: Case {
+    if evidence.is_for(case) { within(window, case.judged()) == case.counted(window.months) }
+  } by {
+    window_is_covered(case, window.months, window)
+  }
+
   Assessment {
     measure: evidence.measure,
     rule,
@@ -118,9 +177,7 @@ pub fn hurts(event: Event, rule: Rule) -> Bool {
 }
 
 fn grade_for(tally: Tally, rule: Rule) -> Grade {
-  claim (result is :too_few) == (tally.count < rule.minimum)
-  claim (result is :meets_target) == earns_badge(rule, tally.points, tally.count)
-  claim (result is :below_probation) == earns_probation(rule, tally.points, tally.count)
+  claim rules.is_graded(rule, tally.points, tally.count, result)
 
   if tally.count < rule.minimum { return :too_few }
   if tally.meets(rule.badge) { return :meets_target }
@@ -137,4 +194,32 @@ pub fn standing_for(grades: [Grade]) -> Standing {
 
   if grades.has(:below_probation) { return :probation }
   if grades.all(grade => grade is :meets_target) { :badge } else { :no_badge }
+}
+
+spec fn within(window: Window, judged: [Verdict]) -> [Verdict] {
+  judged.filter(verdict => window.first <= verdict.date and verdict.date <= window.last)
+}
+
+proof fn window_is_covered(case: Case, months: calendar.Months, window: Window) {
+  require case.has_window(months, window)
+
+  claim within(window, case.judged()) == case.counted(months)
+}
+
+proof fn events_add_up(window: Window, known: [Event]) {
+  spec counted = within(window, verdicts_of(known))
+  claim counted.size
+    == known.count(event => window.has(event.date) and event.outcome is not :open(_))
+  claim counted.sum(verdict => verdict.points)
+    == known.sum(event => if window.has(event.date) { Int(event.points() else 0) } else { 0 })
+
+  if known.size > 0 { events_add_up(window, known[..known.size - 1]) }
+}
+
+proof fn hurting_is_listed(window: Window, rule: Rule, known: [Event]) {
+  claim verdicts_of(known.filter(event => window.has(event.date) and hurts(event, rule)))
+    == within(window, verdicts_of(known))
+      .filter(verdict => not target.reaches(verdict.points, 1, rule.badge))
+
+  if known.size > 0 { hurting_is_listed(window, rule, known[..known.size - 1]) }
 }
