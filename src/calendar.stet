@@ -44,15 +44,16 @@ pub fn review_after(schedule: Schedule, day: Date) -> Date {
   next_month.with_day(day_of_month)
 }
 
+// Whether these are all the review days up to and including today, in order.
+pub spec fn are_reviews_through(schedule: Schedule, today: Date, dates: [Date]) -> Bool {
+  (every at in 1..dates.size { dates[at - 1] < dates[at] }) and every day: Date {
+    dates.has(day) == (day <= today and is_review_day(schedule, day))
+  }
+}
+
 // Returns the dates of the reviews that have been held, including one that's held today.
 pub fn reviews_through(schedule: Schedule, today: Date) -> List<Date> {
-  claim if succeeds {
-    every day: Date {
-      result.has(day) == (day <= today and is_review_day(schedule, day))
-    }
-  }
-
-  claim if succeeds { is_rising(result) }
+  claim if succeeds { are_reviews_through(schedule, today, result) }
 
   var held = List<Date>(), review = schedule[0]
   while review <= today {

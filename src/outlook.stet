@@ -1,9 +1,10 @@
 // The library's main call: where a shop stands, and what it can expect at a coming review.
 import time { Date }
-import ./calendar { Months, Window }
+import ./calendar { Months, Schedule, Window }
 import ./events { Event, Measure }
 import ./recovery
 import ./review { Assessment, Candidate, Evidence, Review, Standing }
+import ./rules { Case }
 import ./shop { Shop }
 import ./target { Target }
 
@@ -40,17 +41,82 @@ pub data DropOut { months: Months, review: Date }
 // Forecasts the next review, or if `not_before` is given, the first coming one on or after that
 // day.
 pub fn Outlook.of(shop: Shop, today: Date, not_before: Date? = none) -> Outlook {
-  var date = calendar.review_after(shop.policy.reviews, today)
-  while date < (not_before else today) { date = calendar.review_after(shop.policy.reviews, date) }
+  spec schedule = shop.policy.reviews
+
+  // The history has every review so far, as the records stood on its day.
+  claim if succeeds {
+    result.today == today
+      and calendar.are_reviews_through(schedule, today, result.history.map(held => held.date))
+  }
+
+  claim if succeeds {
+    every held in result.history {
+      rules.is_reviewed(shop, held.date, held.date, held.assessments, held.standing)
+    }
+  }
+
+  // The forecast is of the review that was asked for, as the records stand today.
+  claim if succeeds {
+    is_asked_for(schedule, today, not_before, result.forecast.date)
+  }
+
+  claim if succeeds {
+    Forecast { date, standing, prospects } = result.forecast
+    rules.is_reviewed(shop, date, today, prospects.map(prospect => prospect.assessment), standing)
+  }
 
   history = review.replay(shop, today)
+  date = coming_review(shop.policy.reviews, today, not_before)
+  Outlook { today, history, forecast: forecast_for(shop, date, history, today) }
+}
+
+spec fn is_asked_for(schedule: Schedule, today: Date, not_before: Date?, date: Date) -> Bool {
+  is_coming(schedule, today, not_before, date) and every other: Date {
+    if is_coming(schedule, today, not_before, other) { date <= other }
+  }
+}
+
+spec fn is_coming(schedule: Schedule, today: Date, not_before: Date?, date: Date) -> Bool {
+  calendar.is_review_day(schedule, date) and today < date and (not_before else date) <= date
+}
+
+fn coming_review(schedule: Schedule, today: Date, not_before: Date?) -> Date {
+  claim if succeeds { is_asked_for(schedule, today, not_before, result) }
+
+  var date = calendar.review_after(schedule, today)
+  while date < (not_before else today) {
+    invariant today < date and calendar.is_review_day(schedule, date)
+    invariant every other: Date {
+      if is_coming(schedule, today, not_before, other) { date <= other }
+    }
+
+    date = calendar.review_after(schedule, date)
+  }
+
+  date
+}
+
+fn forecast_for(shop: Shop, date: Date, history: [Review], today: Date) -> Forecast {
+  claim if succeeds {
+    result.date == date
+      and rules.is_reviewed(
+        shop,
+        date,
+        today,
+        result.prospects.map(prospect => prospect.assessment),
+        result.standing,
+      )
+  }
+
   gathered = review.gather(shop, date, today)
   prospects = gathered.map(evidence => prospect_for(shop, evidence, history, today))
   standing = review.standing_for(prospects.map(prospect => prospect.assessment.grade))
-  Outlook { today, history, forecast: Forecast { date, standing, prospects } }
+  Forecast { date, standing, prospects }
 }
 
 fn prospect_for(shop: Shop, evidence: Evidence, history: [Review], today: Date) -> Prospect {
+  claim if succeeds { result.assessment == review.assess(evidence) }
+
   assessment = review.assess(evidence)
   var for_badge: Need? = none, to_avoid_probation: Need? = none
   if assessment.grade is not :meets_target {

@@ -60,12 +60,19 @@ pub spec fn is_gathered(gathered: [Evidence], shop: Shop, date: Date, as_of: Dat
 // Returns every review that has been held, from the first.
 pub fn replay(shop: Shop, today: Date) -> List<Review> {
   claim if succeeds {
+    calendar.are_reviews_through(shop.policy.reviews, today, result.map(held => held.date))
+  }
+
+  claim if succeeds {
     every held in result {
       rules.is_reviewed(shop, held.date, held.date, held.assessments, held.standing)
     }
   }
 
-  calendar.reviews_through(shop.policy.reviews, today).map(date => held_on(shop, date))
+  dates = calendar.reviews_through(shop.policy.reviews, today)
+  reviews = dates.map(date => held_on(shop, date))
+  prove reviews.map(held => held.date) == dates
+  reviews
 }
 
 fn held_on(shop: Shop, date: Date) -> Review {

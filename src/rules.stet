@@ -88,6 +88,7 @@ pub spec fn Case.is_assessed(self, found: Assessment) -> Bool {
   is_right_length
     and score_of(counted) == Score { count: found.tally.count, points: found.tally.points }
     and is_graded(@rule, found.tally.points, found.tally.count, found.grade)
+    and (every event in found.hurting { event.outcome is not :open(_) })
     and events.verdicts_of(found.hurting)
       == counted.filter(verdict => not target.reaches(verdict.points, 1, @rule.badge))
 }
