@@ -2,9 +2,10 @@
 import time { Date }
 import ./calendar { Months, Schedule, Window }
 import ./events { Event, Measure }
+import ./policy { Rule }
 import ./recovery
-import ./review { Assessment, Candidate, Evidence, Review, Standing }
-import ./rules { Case }
+import ./review { Assessment, Evidence, Review, Standing, scores_of }
+import ./rules { Case, Score }
 import ./shop { Shop }
 import ./target { Target }
 
@@ -65,6 +66,13 @@ pub fn Outlook.of(shop: Shop, today: Date, not_before: Date? = none) -> Outlook 
     rules.is_reviewed(shop, date, today, prospects.map(prospect => prospect.assessment), standing)
   }
 
+  // Each number of good orders is the smallest that would do, in that review's real windows.
+  claim if succeeds {
+    every prospect in result.forecast.prospects {
+      rules.case_of(shop, prospect.assessment, result.forecast.date, today).is_advised(prospect)
+    }
+  }
+
   history = review.replay(shop, today)
   date = coming_review(shop.policy.reviews, today, not_before)
   Outlook { today, history, forecast: forecast_for(shop, date, history, today) }
@@ -108,6 +116,12 @@ fn forecast_for(shop: Shop, date: Date, history: [Review], today: Date) -> Forec
       )
   }
 
+  claim if succeeds {
+    every prospect in result.prospects {
+      rules.case_of(shop, prospect.assessment, date, today).is_advised(prospect)
+    }
+  }
+
   gathered = review.gather(shop, date, today)
   prospects = gathered.map(evidence => prospect_for(shop, evidence, history, today))
   standing = review.standing_for(prospects.map(prospect => prospect.assessment.grade))
@@ -116,15 +130,19 @@ fn forecast_for(shop: Shop, date: Date, history: [Review], today: Date) -> Forec
 
 fn prospect_for(shop: Shop, evidence: Evidence, history: [Review], today: Date) -> Prospect {
   claim if succeeds { result.assessment == review.assess(evidence) }
+  claim every case: Case {
+    if succeeds and evidence.is_for(case) and case.as_of == today { case.is_advised(result) }
+  }
 
   assessment = review.assess(evidence)
+  open = oldest_first(evidence.events.filter(event => event.outcome is :open(_)))
   var for_badge: Need? = none, to_avoid_probation: Need? = none
   if assessment.grade is not :meets_target {
-    for_badge = need(evidence, evidence.rule.badge, today)
+    for_badge = need(evidence, evidence.rule.badge, open, today)
   }
 
   if assessment.grade is :below_probation and evidence.rule.probation is some(line) {
-    to_avoid_probation = need(evidence, line, today)
+    to_avoid_probation = need(evidence, line, open, today)
   }
 
   last_window = latest_window(history, evidence.measure)
@@ -133,7 +151,7 @@ fn prospect_for(shop: Shop, evidence: Evidence, history: [Review], today: Date) 
     for_badge,
     to_avoid_probation,
     mistakes: list_mistakes(shop, evidence, assessment.window, last_window, today),
-    open: oldest_first(evidence.events.filter(event => event.outcome is :open(_))),
+    open,
   }
 }
 
@@ -142,35 +160,74 @@ fn latest_window(history: [Review], measure: Measure) -> Window? {
   latest.assessments.first_where(assessment => assessment.measure == measure)?.window
 }
 
-fn need(evidence: Evidence, goal: Target, today: Date) -> Need {
+fn need(evidence: Evidence, goal: Target, open: [Event], today: Date) -> Need {
   require not goal.is_above(evidence.measure.best)
+
+  claim every case: Case {
+    if evidence.is_for(case) and case.as_of == today { case.is_needed(goal, open, result) }
+  }
 
   count = recovery.good_needed(evidence.candidates, evidence.rule, goal, evidence.measure.best)
     else return :out_of_reach
 
+  prove every case: Case {
+    if evidence.is_for(case) { windows_are_real(evidence, case, open) }
+  } by {
+    real_windows(evidence, case, open)
+  }
+
+  // Once the window has closed, only messages that came in time and are still open can help.
   shortest = evidence.candidates[0].window
-  if today <= shortest.last { return :good_orders(count, shortest.first, shortest.last) }
-  open_needed(evidence, goal) else :too_late(count)
+  if today <= shortest.last or count <= open_in(shortest, open) {
+    return :good_orders(count, shortest.first, shortest.last)
+  }
+
+  older_needed(evidence, goal, open) else :too_late(count)
 }
 
-// Once the windows have closed, only messages that came in time and are still open can help. If an
-// answer may take longer than a window lasts, some of those may be in a wider window alone.
-fn open_needed(evidence: Evidence, goal: Target) -> Need? {
+fn open_in(window: Window, open: [Event]) -> Size { open.count(event => window.has(event.date)) }
+
+// If an answer may take longer than a window lasts, some open messages are in a wider window alone.
+fn older_needed(evidence: Evidence, goal: Target, open: [Event]) -> Need? {
   require not goal.is_above(evidence.measure.best)
 
+  claim if result is some(found) {
+    found is :good_orders(count, first, last)
+      and count >= 0
+      and rules.would_meet(
+        scores_of(evidence.candidates),
+        evidence.rule,
+        goal,
+        evidence.measure.best,
+        count,
+      )
+      and any at in 1..evidence.candidates.size {
+        window = evidence.candidates[at].window
+        first == window.first and last == window.last and count <= open_in(window, open)
+      }
+  }
+
   best = evidence.measure.best
-  for at, candidate in evidence.candidates {
-    Candidate { window, tally } = candidate
-    still_open =
-      evidence.events.count(event => event.outcome is :open(_) and window.has(event.date))
-    if recovery.good_needed(evidence.candidates[at..], evidence.rule, goal, best) is some(count)
-        and count <= still_open {
-      return :good_orders(count, window.first, window.last)
-    }
+  for at in 1..evidence.candidates.size {
+    invariant every done in 0..at - 1 { is_flawless(scores_of(evidence.candidates)[done], best) }
 
     // No message that's older than a late one is still open. So any window that's passed over is
     // flawless, and it does no harm if the answers make the review choose that one.
-    if tally.points < tally.count * best { break }
+    shorter = evidence.candidates[at - 1].tally
+    if shorter.points < shorter.count * best { break }
+
+    window = evidence.candidates[at].window
+    count = recovery.good_needed(evidence.candidates[at..], evidence.rule, goal, best) else continue
+    prove scores_of(evidence.candidates[at..]) == scores_of(evidence.candidates)[at..]
+    proof flawless_windows_pass(
+      scores_of(evidence.candidates),
+      at,
+      evidence.rule,
+      goal,
+      best,
+      count,
+    )
+    if count <= open_in(window, open) { return :good_orders(count, window.first, window.last) }
   }
 
   none
@@ -206,3 +263,46 @@ fn effect_in(window: Window, day: Date) -> Effect {
 }
 
 fn oldest_first(listed: [Event]) -> List<Event> { listed.sorted_by(event => event.date) }
+
+spec fn is_flawless(score: Score, best: Int) -> Bool { score.points >= score.count * best }
+
+proof fn flawless_windows_pass(
+  scores: [Score],
+  at: Int,
+  rule: Rule,
+  goal: Target,
+  best: Int,
+  extra: Int,
+) {
+  require 0 <= at < scores.size, extra >= 0, rule.widen_below >= rule.minimum
+  require target.reaches(best, 1, goal),
+    every shorter in 0..at { is_flawless(scores[shorter], best) }
+  require rules.would_meet(scores[at..], rule, goal, best, extra)
+
+  claim rules.would_meet(scores, rule, goal, best, extra)
+
+  if scores[..at].find_where(score => score.count + extra >= rule.widen_below) is some(chosen) {
+    prove rules.is_chosen(scores, chosen, rule.widen_below, extra)
+    prove rules.suffices(scores[chosen], rule, goal, best, extra)
+  } else {
+    prove every wider in 0..scores.size - at {
+      if rules.is_chosen(scores[at..], wider, rule.widen_below, extra) {
+        rules.is_chosen(scores, at + wider, rule.widen_below, extra)
+      }
+    }
+  }
+}
+
+spec fn windows_are_real(evidence: Evidence, case: Case, open: [Event]) -> Bool {
+  every at, candidate in evidence.candidates {
+    case.spans(at, candidate.window.first, candidate.window.last)
+      and case.open_in(at, open) == open_in(candidate.window, open)
+      and case.is_closed() == (candidate.window.last < case.as_of)
+  }
+}
+
+proof fn real_windows(evidence: Evidence, case: Case, open: [Event]) {
+  require evidence.is_for(case)
+
+  claim windows_are_real(evidence, case, open)
+}

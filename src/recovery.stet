@@ -4,27 +4,8 @@
 // older orders, both good and bad. So each window is tried, and the smallest answer wins.
 import ./policy { Rule }
 import ./review { Candidate, scores_of }
-import ./rules { Score, is_chosen }
+import ./rules { is_chosen, suffices, would_meet }
 import ./target { Points, Tally, Target }
-
-// Whether the review would find the target met, with `extra` more events that each earn `best`.
-// They're recent, so they're in every window.
-pub spec fn would_meet(
-  scores: [Score],
-  rule: Rule,
-  goal: Target,
-  best: Points,
-  extra: Int,
-) -> Bool {
-  any at, score in scores {
-    is_chosen(scores, at, rule.widen_below, extra) and suffices(score, rule, goal, best, extra)
-  }
-}
-
-spec fn suffices(score: Score, rule: Rule, goal: Target, best: Points, extra: Int) -> Bool {
-  score.count + extra >= rule.minimum
-    and target.reaches(score.points + extra * best, score.count + extra, goal)
-}
 
 // Returns none if no number would do, which takes a perfect target and a recent mistake.
 pub fn good_needed(candidates: [Candidate], rule: Rule, goal: Target, best: Points) -> i128? {

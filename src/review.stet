@@ -28,7 +28,9 @@ pub data Candidate { window: Window, tally: Tally }
 
 // What a review knows about one measure. The candidates go from the shortest to the widest.
 pub data Evidence { measure: Measure, rule: Rule, events: List<Event>, candidates: List<Candidate> }
-  where candidates.size > 0, not rule.badge.is_above(measure.best)
+  where candidates.size > 0,
+    candidates.size == rule.window_months.size,
+    not rule.badge.is_above(measure.best)
 
 pub spec fn score_in(tally: Tally) -> Score { Score { count: tally.count, points: tally.points } }
 

@@ -2,11 +2,12 @@
 // was entered, and must share no code with the modules that it judges.
 import time { Date }
 import ./calendar { Months, Window }
-import ./events { Measure }
+import ./events { Event, Measure }
+import ./outlook { Need, Prospect }
 import ./policy { Policy, Rule }
 import ./review { Assessment, Grade, Standing }
 import ./shop { Shop }
-import ./target
+import ./target { Target }
 import ./verdicts { Verdict }
 
 // One measure at one review, going by what had happened by the day `as_of`.
@@ -33,9 +34,11 @@ pub spec fn Case.covers(self, months: Months, day: Date) -> Bool {
 }
 
 pub spec fn Case.has_window(self, months: Months, window: Window) -> Bool {
-  window.months == months and every day: Date {
-    @covers(months, day) == (window.first <= day and day <= window.last)
-  }
+  window.months == months
+    and time.days_between(window.last, @review) == @maturity_days() + 1
+    and every day: Date {
+      @covers(months, day) == (window.first <= day and day <= window.last)
+    }
 }
 
 pub spec fn Case.judged(self) -> [Verdict] {
@@ -119,4 +122,86 @@ pub spec fn is_reviewed(
 
 pub spec fn judged_measures(terms: Policy) -> [Measure] {
   Measure.all.filter(measure => rule_for(terms, measure) is not none)
+}
+
+// Whether the review would find the target met, with `extra` more events that each earn `best`.
+// They're recent, so they're in every window.
+pub spec fn would_meet(scores: [Score], rule: Rule, goal: Target, best: Int, extra: Int) -> Bool {
+  any at, score in scores {
+    is_chosen(scores, at, rule.widen_below, extra) and suffices(score, rule, goal, best, extra)
+  }
+}
+
+pub spec fn suffices(score: Score, rule: Rule, goal: Target, best: Int, extra: Int) -> Bool {
+  score.count + extra >= rule.minimum
+    and target.reaches(score.points + extra * best, score.count + extra, goal)
+}
+
+pub spec fn Case.best(self) -> Int {
+  if @measure is :ratings { 5 } else { 1 }
+}
+
+pub spec fn Case.is_met_with(self, goal: Target, extra: Int) -> Bool {
+  extra >= 0 and would_meet(@scores(), @rule, goal, @best(), extra)
+}
+
+pub spec fn Case.takes_at_least(self, goal: Target, count: Int) -> Bool {
+  every fewer: i128 {
+    if fewer < count { not @is_met_with(goal, fewer) }
+  }
+}
+
+// Whether these are the days of the window at `at`, which all count in the wider windows too.
+pub spec fn Case.spans(self, at: Int, first: Date, last: Date) -> Bool {
+  widths = @rule.window_months
+  0 <= at < widths.size
+    and (every day: Date { @covers(widths[at], day) == (first <= day and day <= last) })
+    and every wider in at..widths.size {
+      every day: Date {
+        if first <= day and day <= last { @covers(widths[wider], day) }
+      }
+    }
+}
+
+// Whether nothing that happens from now on can mature in time.
+pub spec fn Case.is_closed(self) -> Bool { time.days_between(@as_of, @review) <= @maturity_days() }
+
+pub spec fn Case.open_in(self, at: Int, open: [Event]) -> Int {
+  months = @rule.window_months.get(at) else return 0
+  open.count(event => @covers(months, event.date))
+}
+
+// Whether the shortest window has closed, with too few open events to meet the target.
+pub spec fn Case.is_stuck(self, goal: Target, open: [Event]) -> Bool {
+  @is_closed() and @takes_at_least(goal, @open_in(0, open) + 1)
+}
+
+pub spec fn Case.is_needed(self, goal: Target, open: [Event], need: Need) -> Bool {
+  match need {
+    :out_of_reach => every extra: i128 { not @is_met_with(goal, extra) }
+    :too_late(count) =>
+      @is_met_with(goal, count) and @takes_at_least(goal, count) and @is_stuck(goal, open)
+    :good_orders(count, first, last) => @is_met_with(goal, count)
+      and if @is_stuck(goal, open) {
+        // Open messages in a wider window stand in for new ones, and it may take more of them.
+        any at in 1..@rule.window_months.size {
+          @spans(at, first, last) and count <= @open_in(at, open)
+        }
+      } else {
+        @takes_at_least(goal, count) and @spans(0, first, last)
+      }
+  }
+}
+
+// Whether there's a right number for each line that the measure misses, and for no other.
+pub spec fn Case.is_advised(self, prospect: Prospect) -> Bool {
+  Prospect { assessment, for_badge, to_avoid_probation, open, .. } = prospect
+  (for_badge is none) == (assessment.grade is :meets_target)
+    and (to_avoid_probation is none) == (assessment.grade is not :below_probation)
+    and (if for_badge is some(need) { @is_needed(@rule.badge, open, need) } else { true })
+    and (if to_avoid_probation is some(need) {
+      @rule.probation is some(line) and @is_needed(line, open, need)
+    } else {
+      true
+    })
 }
