@@ -104,6 +104,31 @@ pub spec fn is_too_old(day: Date, review: Date, months: Months, maturity_days: I
   review.plus_months(-months) is some(start) and time.days_between(day, start) > maturity_days
 }
 
+// Whether an event of this day is too old from `review` on, in this window or a shorter one, and
+// isn't at any coming review before that.
+pub spec fn is_drop_out(
+  schedule: Schedule,
+  today: Date,
+  day: Date,
+  months: Months,
+  maturity_days: Int,
+  review: Date,
+) -> Bool {
+  never_returns = every later: Date {
+    every shorter: Months {
+      if review <= later and shorter <= months { is_too_old(day, later, shorter, maturity_days) }
+    }
+  }
+
+  is_first = every sooner: Date {
+    if today < sooner and sooner < review and is_review_day(schedule, sooner) {
+      not is_too_old(day, sooner, months, maturity_days)
+    }
+  }
+
+  today < review and is_review_day(schedule, review) and never_returns and is_first
+}
+
 // Returns the first review after today at which an event of this day is too old for the window.
 pub fn drop_out(
   schedule: Schedule,
@@ -112,23 +137,8 @@ pub fn drop_out(
   months: Months,
   maturity_days: Size,
 ) -> Date {
-  // The event never comes back, in this window or a shorter one.
   claim if succeeds {
-    every later: Date {
-      every shorter: Months {
-        if result <= later and shorter <= months { is_too_old(day, later, shorter, maturity_days) }
-      }
-    }
-  }
-
-  // No coming review before that one finds it too old.
-  claim if succeeds { today < result and is_review_day(schedule, result) }
-  claim if succeeds {
-    every sooner: Date {
-      if today < sooner and sooner < result and is_review_day(schedule, sooner) {
-        not is_too_old(day, sooner, months, maturity_days)
-      }
-    }
+    is_drop_out(schedule, today, day, months, maturity_days, result)
   }
 
   var review = review_after(schedule, today)

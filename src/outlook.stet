@@ -73,6 +73,14 @@ pub fn Outlook.of(shop: Shop, today: Date, not_before: Date? = none) -> Outlook 
     }
   }
 
+  // Each mistake that's listed is a real one, and drops out when it's said to.
+  claim if succeeds {
+    every prospect in result.forecast.prospects {
+      case = rules.case_of(shop, prospect.assessment, result.forecast.date, today)
+      every mistake in prospect.mistakes { case.is_explained(prospect.assessment.window, mistake) }
+    }
+  }
+
   history = review.replay(shop, today)
   date = coming_review(shop.policy.reviews, today, not_before)
   Outlook { today, history, forecast: forecast_for(shop, date, history, today) }
@@ -122,6 +130,13 @@ fn forecast_for(shop: Shop, date: Date, history: [Review], today: Date) -> Forec
     }
   }
 
+  claim if succeeds {
+    every prospect in result.prospects {
+      case = rules.case_of(shop, prospect.assessment, date, today)
+      every mistake in prospect.mistakes { case.is_explained(prospect.assessment.window, mistake) }
+    }
+  }
+
   gathered = review.gather(shop, date, today)
   prospects = gathered.map(evidence => prospect_for(shop, evidence, history, today))
   standing = review.standing_for(prospects.map(prospect => prospect.assessment.grade))
@@ -132,6 +147,13 @@ fn prospect_for(shop: Shop, evidence: Evidence, history: [Review], today: Date) 
   claim if succeeds { result.assessment == review.assess(evidence) }
   claim every case: Case {
     if succeeds and evidence.is_for(case) and case.as_of == today { case.is_advised(result) }
+  }
+
+  claim every date: Date {
+    case = evidence.case(shop, date, today)
+    if succeeds and evidence.is_for(case) {
+      every mistake in result.mistakes { case.is_explained(result.assessment.window, mistake) }
+    }
   }
 
   assessment = review.assess(evidence)
@@ -241,6 +263,13 @@ fn list_mistakes(
   last_window: Window?,
   today: Date,
 ) -> List<Mistake> {
+  claim every date: Date {
+    case = evidence.case(shop, date, today)
+    if succeeds and evidence.is_for(case) {
+      every mistake in result { case.is_explained(window, mistake) }
+    }
+  }
+
   recent = evidence.events.filter(event => {
     is_recent =
       window.first <= event.date or (last_window is some(last) and last.first <= event.date)

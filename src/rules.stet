@@ -3,7 +3,7 @@
 import time { Date }
 import ./calendar { Months, Window }
 import ./events { Event, Measure }
-import ./outlook { Need, Prospect }
+import ./outlook { Mistake, Need, Prospect }
 import ./policy { Policy, Rule }
 import ./review { Assessment, Grade, Standing }
 import ./shop { Shop }
@@ -204,4 +204,28 @@ pub spec fn Case.is_advised(self, prospect: Prospect) -> Bool {
     } else {
       true
     })
+}
+
+// Whether this really is a mistake, and has the right effect and a right date for each window.
+pub spec fn Case.is_explained(self, window: Window, mistake: Mistake) -> Bool {
+  day = mistake.event.date
+  is_real = events.verdict_of(mistake.event) is some(verdict)
+    and @judged().has(verdict)
+    and not target.reaches(verdict.points, 1, @rule.badge)
+
+  is_real
+    and (mistake.effect is :counted) == (window.first <= day and day <= window.last)
+    and (mistake.effect is :too_old) == (day < window.first)
+    and mistake.drop_outs.size == @rule.window_months.size
+    and every at, stated in mistake.drop_outs {
+      stated.months == @rule.window_months[at]
+        and calendar.is_drop_out(
+          @shop.policy.reviews,
+          @as_of,
+          day,
+          stated.months,
+          @maturity_days(),
+          stated.review,
+        )
+    }
 }
