@@ -1,0 +1,176 @@
+// What must never happen to a seller, whatever the counting rules are. These would catch a rule in
+// verdicts.stet or rules.stet that's as wrong as the code.
+import time { Date }
+import ./calendar { Months }
+import ./events { Event, Measure, Source, missed_every_date }
+import ./outlook { Outlook }
+import ./records { Order, Records }
+import ./review { Assessment }
+import ./rules { Case }
+import ./shop { Shop }
+import ./target
+import ./verdicts { Verdict }
+
+spec fn is_fair(entered: Records, date: Date, as_of: Date, found: Assessment) -> Bool {
+  inquiries = if found.measure is :replies { entered.inquiries.size } else { 0 }
+
+  // No score has more events than I have orders, and no order is held against me twice.
+  is_counted_once = found.tally.count <= entered.orders.size + inquiries and every id: Text {
+    found.hurting.count(event => event.source == :order(id)) <= 1
+  }
+
+  is_really_late = found.measure is not :dispatch
+    or every event in found.hurting { is_overdue(entered, event.source, date, as_of) }
+
+  is_counted_once and is_really_late
+}
+
+// A parcel is only held against me once it has missed every agreed date, and before the review.
+spec fn is_overdue(entered: Records, source: Source, review: Date, as_of: Date) -> Bool {
+  source is :order(id)
+    and entered.orders.get(id) is some(order)
+    and missed_every_date(order, as_of)
+    and missed_every_date(order, review)
+}
+
+pub proof fn every_review_is_fair(entered: Shop, today: Date, not_before: Date?) {
+  claim if Outlook.of(entered, today, not_before) returns view {
+    every held in view.history {
+      every found in held.assessments { is_fair(entered.records, held.date, held.date, found) }
+    }
+  } by {
+    if Outlook.of(entered, today, not_before) returns view {
+      prove every held in view.history {
+        every found in held.assessments { is_fair(entered.records, held.date, held.date, found) }
+      } by {
+        assessed_is_fair(rules.case_of(entered, found, held.date, held.date), found)
+      }
+    }
+  }
+
+  claim if Outlook.of(entered, today, not_before) returns view {
+    every prospect in view.forecast.prospects {
+      is_fair(entered.records, view.forecast.date, today, prospect.assessment)
+    }
+  } by {
+    if Outlook.of(entered, today, not_before) returns view {
+      prove every at, prospect in view.forecast.prospects {
+        is_fair(entered.records, view.forecast.date, today, prospect.assessment)
+      } by {
+        assessed_is_fair(
+          rules.case_of(entered, prospect.assessment, view.forecast.date, today),
+          prospect.assessment,
+        )
+      }
+    }
+  }
+}
+
+// No window has two verdicts on one order, good or bad.
+pub proof fn no_order_counts_twice(case: Case, months: Months, id: Text) {
+  claim times_in(case.counted(months), id) <= 1
+
+  spec entered = case.shop.records
+  spec reply_days = Int(case.shop.policy.reply_days)
+  orders_differ(entered.orders.entry_list(), case.measure, reply_days, case.as_of, id)
+  prove times_in(verdicts.on_inquiries(entered.inquiries.entry_list(), reply_days, case.as_of), id)
+    == 0
+  prove times_in(case.judged(), id) <= 1
+}
+
+spec fn times_in(judged: [Verdict], id: Text) -> Int {
+  judged.count(verdict => verdict.source == :order(id))
+}
+
+// An order keeps its date from one review to the next, so one that has dropped out stays out.
+pub proof fn no_date_moves(
+  id: Text,
+  order: Order,
+  measure: Measure,
+  reply_days: u32,
+  sooner: Date,
+  later: Date,
+) {
+  claim if verdicts.on_order(:order(id), order, measure, reply_days, sooner) is some(before)
+      and verdicts.on_order(:order(id), order, measure, reply_days, later) is some(after) {
+    before.date == after.date
+  }
+}
+
+proof fn orders_differ(
+  orders: [MapEntry<Text, Order>],
+  measure: Measure,
+  reply_days: Int,
+  as_of: Date,
+  id: Text,
+) {
+  require every at in 0..orders.size {
+    every before in 0..at { orders[before].key != orders[at].key }
+  }
+
+  claim times_in(verdicts.on_orders(orders, measure, reply_days, as_of), id)
+    <= Int(any entry in orders { entry.key == id })
+
+  if orders.size > 0 {
+    orders_differ(orders[..orders.size - 1], measure, reply_days, as_of, id)
+  }
+}
+
+proof fn assessed_is_fair(case: Case, found: Assessment) {
+  require case.is_assessed(found), case.measure == found.measure
+  require rules.rule_for(case.shop.policy, case.measure) == case.rule
+
+  claim is_fair(case.shop.records, case.review, case.as_of, found)
+
+  spec counted = case.counted(found.window.months)
+  spec hurting = events.verdicts_of(found.hurting)
+  prove every id: Text {
+    found.hurting.count(event => event.source == :order(id)) <= 1
+  } by {
+    no_order_counts_twice(case, found.window.months, id)
+    sources_agree(found.hurting, id)
+    prove times_in(hurting, id) <= times_in(counted, id)
+  }
+
+  if found.measure is :dispatch {
+    prove target.reaches(1, 1, case.rule.badge)
+    prove every event in found.hurting {
+      is_overdue(case.shop.records, event.source, case.review, case.as_of)
+    } by {
+      if events.verdict_of(event) is some(verdict) {
+        prove hurting.has(verdict)
+        prove counted.has(verdict) and verdict.points != 1
+        prove case.judged().has(verdict) and verdict.date < case.review
+        late_is_overdue(
+          case.shop.records, case.shop.policy.reply_days, verdict, case.review, case.as_of,
+        )
+      }
+    }
+  }
+}
+
+proof fn late_is_overdue(
+  entered: Records,
+  reply_days: Int,
+  verdict: Verdict,
+  date: Date,
+  as_of: Date,
+) {
+  require verdicts.on_records(entered, :dispatch, reply_days, as_of).has(verdict)
+  require verdict.points != 1, verdict.date < date
+
+  claim is_overdue(entered, verdict.source, date, as_of)
+
+  prove any entry in entered.orders.entry_list() {
+    verdicts.on_dispatch(:order(entry.key), entry.value, as_of) == verdict
+  }
+}
+
+proof fn sources_agree(listed: [Event], id: Text) {
+  require every event in listed { event.outcome is not :open(_) }
+
+  claim listed.count(event => event.source == :order(id))
+    == times_in(events.verdicts_of(listed), id)
+
+  if listed.size > 0 { sources_agree(listed[..listed.size - 1], id) }
+}
