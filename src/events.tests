@@ -78,3 +78,9 @@ test "a changed rating counts once, with its first date and its latest stars" {
   expect judged(:ratings, order, "2026-04-04") == [(due, :rated(2))]
   expect judged(:ratings, order, "2026-04-05") == [(due, :rated(4))]
 }
+
+test "a reply that would be due after the calendar ends is reported" {
+  last_day = day("9999-12-31")
+  shop = Records { inquiries: Map.of_pairs([("ann", [Message { received: last_day }])]) }
+  expect of_measure(shop, :replies, 1, last_day) fails OffCalendar {}
+}

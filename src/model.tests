@@ -160,6 +160,37 @@ test "so does a later review, on any schedule" (seed: u64) {
   check_outlook(asked.shop, asked.today, asked.ask())
 }
 
+// Returns what has begun by `as_of` and hasn't been called off, whether it's been judged or not.
+fn model_begun(entered: Shop, measure: Measure, as_of: Date) -> List<Source> {
+  orders = entered.records.orders.filter_map((id, order) => {
+    is_begun = match measure {
+      :dispatch => order.placed <= as_of and not (order.canceled is some(on) and on <= as_of)
+      :replies => order.messages.any(message => message.received <= as_of)
+      :ratings => false
+    }
+
+    if is_begun { Source.order(id) } else { none }
+  })
+
+  if measure is not :replies { return orders }
+  orders + entered.records.inquiries.filter_map((id, messages) => {
+    if messages.any(message => message.received <= as_of) { Source.inquiry(id) } else { none }
+  })
+}
+
+test "what's listed as open is all that has begun and isn't judged yet" (seed: u64) {
+  asked = random_question(seed)
+  for prospect in asked.ask().forecast.prospects {
+    measure = prospect.assessment.measure
+    judged = model_results(asked.shop, measure, asked.today).map(one => one.source)
+    expected =
+      model_begun(asked.shop, measure, asked.today).filter(source => not judged.has(source))
+    expect prospect.open.size == expected.size
+    expect expected.all(source => prospect.open.any(event => event.source == source))
+    expect prospect.open.map(event => event.date).is_sorted()
+  }
+}
+
 fn is_review_day(announced: [Date], date: Date) -> Bool {
   last = announced[announced.size - 1]
   if date <= last { return announced.has(date) }

@@ -1,5 +1,8 @@
+import time { Date }
 import ./fixtures { day, goal, late, on_time, policy_of, rated, shop_of, unshipped, usual_rule }
 import ./policy { Policy, Rule }
+import ./records { Message }
+import ./samples
 import ./shop { Shop }
 
 fn report_on(today: Str, entered: Shop) -> Text { render(Outlook.of(entered, day(today))) }
@@ -51,6 +54,84 @@ test "ratings that can't be mended in time" {
   expect text.contains(
     "Not mature yet: order 3, 1 star, first rated 2026-05-19\n    Drops out on 2026-10-01\n"
   )
+}
+
+test "ratings and replies that can still be mended" {
+  replies = Rule { badge: goal("2/3"), window_months: [1] }
+  ratings = Rule { badge: goal("4.5"), window_months: [3], wait_days: 3 }
+  terms = Policy { reviews: [day("2026-06-01")], replies, ratings }
+  var entered = shop_of([rated(4, "2026-05-10")], terms)
+  entered.records.inquiries["vase"] = [
+    Message { received: day("2026-05-04"), answered: day("2026-05-06") },
+  ]
+  expect report_on("2026-05-20", entered) == """
+    Standing on 2026-05-20: not reviewed yet
+
+    Review             Standing  Replies     Ratings
+    2026-06-01 so far  no badge  0/1 (0.0%)  4.00 from 1
+
+    Replies at the review of 2026-06-01
+      Counts conversations begun from 2026-04-30 to 2026-05-30 (1 month)
+      So far: 0/1 (0.0%), below target (target 2/3)
+      To meet the target: 2 more prompt answers, in conversations begun from 2026-04-30 to 2026-05-30
+      Hurting: inquiry vase, due 2026-05-05, sent 2026-05-06
+        Drops out on 2026-07-01
+
+    Ratings at the review of 2026-06-01
+      Counts ratings first given from 2026-02-26 to 2026-05-28 (3 months)
+      So far: 4.00 from 1, below target (target 4.5)
+      To meet the target: 1 more five-star rating, given from 2026-02-26 to 2026-05-28
+      Hurting: order 0, 4 stars, first rated 2026-05-10
+        Drops out on 2026-09-01
+
+    """
+}
+
+fn expect_need(section: Str, label: Str, need: Need?) {
+  line = section.lines().first_where(line => line.starts_with("  {label}: "))
+  expect (line is none) == (need is none)
+  text = line else return
+  match need else return {
+    :good_orders(count, first, last) => {
+      expect text.contains(": {count} more ") and text.ends_with(" from {first} to {last}")
+    }
+    :too_late(count) => {
+      expect text.contains(": {count} more ") and text.contains("too late")
+    }
+    :out_of_reach => { expect text.contains(": no number of ") }
+  }
+}
+
+test "every standing, number and drop-out date reaches its place in the report" (seed: u64) {
+  view = samples.random_question(seed).ask()
+  sections = render(view).split_text("\n\n").list()
+  expect sections.size == 2 + view.forecast.prospects.size
+  if view.history.last() is some(latest) {
+    expect sections[0].contains(
+      ": {standing_text(latest.standing)}, by the review of {latest.date}"
+    )
+  }
+
+  for at, held in view.history {
+    row = sections[1].lines()[1 + at].strip_prefix("{held.date}") else ""
+    expect row.trim().starts_with(standing_text(held.standing))
+  }
+
+  for at, prospect in view.forecast.prospects {
+    section = sections[2 + at]
+    expect section.starts_with(
+      "{title(prospect.assessment.measure)} at the review of {view.forecast.date}"
+    )
+    expect_need(section, "To meet the target", prospect.for_badge)
+    expect_need(section, "To avoid probation", prospect.to_avoid_probation)
+
+    drop_outs = section.lines().filter(line => line.starts_with("    Drops out on "))
+    expect drop_outs.size == prospect.mistakes.size
+    for index, mistake in prospect.mistakes {
+      dates = drop_outs[index].words().filter_map(word => Date.parse(word.trim_suffix(",")))
+      expect dates == mistake.drop_outs.map(drop_out => drop_out.review)
+    }
+  }
 }
 
 test "a target that's out of reach" {
