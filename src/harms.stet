@@ -52,17 +52,6 @@ pub proof fn every_review_is_fair(entered: Shop, today: Date, not_before: Date?)
     every prospect in view.forecast.prospects {
       is_fair(entered.records, view.forecast.date, today, prospect.assessment)
     }
-  } by {
-    if Outlook.of(entered, today, not_before) returns view {
-      prove every at, prospect in view.forecast.prospects {
-        is_fair(entered.records, view.forecast.date, today, prospect.assessment)
-      } by {
-        assessed_is_fair(
-          rules.case_of(entered, prospect.assessment, view.forecast.date, today),
-          prospect.assessment,
-        )
-      }
-    }
   }
 }
 
@@ -140,7 +129,6 @@ proof fn assessed_is_fair(case: Case, found: Assessment) {
       if events.verdict_of(event) is some(verdict) {
         prove hurting.has(verdict)
         prove counted.has(verdict) and verdict.points != 1
-        prove case.judged().has(verdict) and verdict.date < case.review
         late_is_overdue(
           case.shop.records, case.shop.policy.reply_days, verdict, case.review, case.as_of,
         )

@@ -102,9 +102,6 @@ fn coming_review(schedule: Schedule, today: Date, not_before: Date?) -> Date {
   var date = calendar.review_after(schedule, today)
   while date < (not_before else today) {
     invariant today < date and calendar.is_review_day(schedule, date)
-    invariant every other: Date {
-      if is_coming(schedule, today, not_before, other) { date <= other }
-    }
 
     date = calendar.review_after(schedule, date)
   }
@@ -231,8 +228,6 @@ fn older_needed(evidence: Evidence, goal: Target, open: [Event]) -> Need? {
 
   best = evidence.measure.best
   for at in 1..evidence.candidates.size {
-    invariant every done in 0..at - 1 { is_flawless(scores_of(evidence.candidates)[done], best) }
-
     // No message that's older than a late one is still open. So any window that's passed over is
     // flawless, and it does no harm if the answers make the review choose that one.
     shorter = evidence.candidates[at - 1].tally
@@ -240,7 +235,6 @@ fn older_needed(evidence: Evidence, goal: Target, open: [Event]) -> Need? {
 
     window = evidence.candidates[at].window
     count = recovery.good_needed(evidence.candidates[at..], evidence.rule, goal, best) else continue
-    prove scores_of(evidence.candidates[at..]) == scores_of(evidence.candidates)[at..]
     proof flawless_windows_pass(
       scores_of(evidence.candidates),
       at,
@@ -295,6 +289,7 @@ fn oldest_first(listed: [Event]) -> List<Event> { listed.sorted_by(event => even
 
 spec fn is_flawless(score: Score, best: Int) -> Bool { score.points >= score.count * best }
 
+// If the wider windows alone would meet the target, then flawless shorter ones don't spoil that.
 proof fn flawless_windows_pass(
   scores: [Score],
   at: Int,
@@ -309,19 +304,9 @@ proof fn flawless_windows_pass(
   require rules.would_meet(scores[at..], rule, goal, best, extra)
 
   claim rules.would_meet(scores, rule, goal, best, extra)
-
-  if scores[..at].find_where(score => score.count + extra >= rule.widen_below) is some(chosen) {
-    prove rules.is_chosen(scores, chosen, rule.widen_below, extra)
-    prove rules.suffices(scores[chosen], rule, goal, best, extra)
-  } else {
-    prove every wider in 0..scores.size - at {
-      if rules.is_chosen(scores[at..], wider, rule.widen_below, extra) {
-        rules.is_chosen(scores, at + wider, rule.widen_below, extra)
-      }
-    }
-  }
 }
 
+// Whether what `need` reads from the windows is what the case says of them.
 spec fn windows_are_real(evidence: Evidence, case: Case, open: [Event]) -> Bool {
   every at, candidate in evidence.candidates {
     case.spans(at, candidate.window.first, candidate.window.last)

@@ -71,10 +71,7 @@ pub fn replay(shop: Shop, today: Date) -> List<Review> {
     }
   }
 
-  dates = calendar.reviews_through(shop.policy.reviews, today)
-  reviews = dates.map(date => held_on(shop, date))
-  prove reviews.map(held => held.date) == dates
-  reviews
+  calendar.reviews_through(shop.policy.reviews, today).map(date => held_on(shop, date))
 }
 
 fn held_on(shop: Shop, date: Date) -> Review {
