@@ -104,23 +104,40 @@ A `Shop` can also be built directly, from a `Policy` and `Records`.
 
 ## What's proved, and what's tested
 
-Proved, for every input:
-- An order gives at most one event in each measure.
-- A parcel is judged late only when every agreed date has gone by without its leaving, and then it
-  always is, unless the order was canceled.
-- A score is compared with the badge's target as an exact fraction. No measure is graded as below
-  the probation line if it's on or above that line, or has too few events.
-- Given what each window counts, the number of good orders that's worked out meets the target, and
-  no smaller one does, even where they'd shorten the window. If there's no number, none would do.
-- A window ends on the last day that's mature, and a review takes the first of its windows that has
-  enough events, or else the last.
-- From the drop-out date for a window on, an event is too old for that window and any shorter one.
-- The project's own code can't overflow or index out of range.
+Proved of what `Outlook.of` returns, for every shop, day and review:
+- The history has every review so far, and the forecast is of the review that was asked for.
+- Each review has the window, the score, the hurting events and the grades that the records call
+  for, by the rules above. Scores are compared with both lines as exact fractions. The standing is
+  the badge, or probation, just when the grades say so.
+- An order counts at most once in each score. A parcel is held against the shop only once every
+  agreed date has gone by without its leaving.
+- The stated number of good orders meets the target in that review's real windows, and no smaller
+  number does, even where they'd shorten the window. The stated dates are exactly the shortest
+  window's. If there's no number, none would do. There's one exception, under "only tested".
+- "Too late for this review" is said only when the shortest window has closed, and too few of the
+  events that are listed as open are in it.
+- Each mistake that's listed is a real one. Its drop-out date for a window is the first coming review
+  at which it's too old, and it stays too old for that window and any shorter one.
 
-Only tested: that these parts are given the right dates and rules, and that their answers reach the
-report; reading the file and its targets; review dates; judging replies and ratings; the points that
-an event earns and the test of whether it's in a window; the standing that the grades add up to;
-"too late for this review"; and that a drop-out date is the earliest. Besides examples, the tests
-compare random shops with a plain model, enter good orders one by one until a review is passed, and
-replay later reviews to see each mistake drop out. A script runs ten years and 60,000 orders, which
-takes about a second.
+It's also proved that a target such as `97.5%`, `4.85` or `2/3` is read as just that fraction, that
+it's accepted if it's well formed and both of its terms fit in an Int, and that the project's own code
+can't overflow or index out of range.
+
+The claims measure the code against [src/verdicts.stet](src/verdicts.stet) and
+[src/rules.stet](src/rules.stet), which state the counting rules a second time. So a change to a rule
+has to be made in both places. [src/harms.stet](src/harms.stet) has what no rule may ever allow.
+
+Only tested:
+- That there's an outlook at all, and not an error about the calendar's ends.
+- That the list of open events is right, that no recent mistake is left out, and the order of both.
+- The exception, which takes a `reply_days` that's longer than the shortest window. That window can
+  then close while messages are still open in a wider one, and the forecast counts on those. It's
+  tested that the number is the fewest of them, that any of them will do, and that "too late" isn't
+  said while they would.
+- Reading the file, up to a target's text, and writing the report.
+
+Besides examples, the tests ask about random shops on random schedules, days and reviews. They compare
+the answers with a plain model and with the report, and replay later reviews to see each mistake drop
+out. They also take the advice, by finishing open events and entering new ones across the stated
+dates, and then hold the real review. A script runs ten years and 60,000 orders, which takes about a
+second.
