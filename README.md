@@ -130,10 +130,10 @@ has to be made in both places. [src/harms.stet](src/harms.stet) has what no rule
 Only tested:
 - That there's an outlook at all, and not an error about the calendar's ends.
 - That the list of open events is right, that no recent mistake is left out, and the order of both.
-- The exception, which takes a `reply_days` that's longer than the shortest window. That window can
-  then close while messages are still open in a wider one, and the forecast counts on those. It's
-  tested that the number is the fewest of them, that any of them will do, and that "too late" isn't
-  said while they would.
+- The exception. Once the shortest window has closed with too few open events in it, the forecast may
+  count on open messages in a wider one, and state that window's dates. (It takes a `reply_days`
+  that's longer than a window.) It's tested that the number is the fewest of those messages, that any
+  of them will do, and that "too late" isn't said while they would.
 - Reading the file, up to a target's text, and writing the report.
 
 Besides examples, the tests ask about random shops on random schedules, days and reviews. They compare
