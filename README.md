@@ -88,12 +88,12 @@ messages for each conversation that has no order.
 ## The library
 
 `Outlook.of` in [src/outlook.stet](src/outlook.stet) returns all of the report as plain data. Only
-src/main.stet reads a file or the clock. From a module in src/:
+src/main.stet reads a file or the clock. [badge_outlook.stet](badge_outlook.stet) lists what another
+project can import, once it has run `stet add THIS_FOLDER pottery/badge_outlook` (any scope will do):
 
 ```stet
 import time { Date }
-import ./outlook { Outlook }
-import ./shop { Shop }
+import pottery/badge_outlook { Outlook, Shop }
 
 pub fn is_on_course(shop_json: [u8], today: Date) -> Bool {
   Outlook.of(Shop.from_json(shop_json), today).forecast.standing is :badge

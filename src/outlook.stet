@@ -1,6 +1,6 @@
 // The library's main call: where a shop stands, and what it can expect at a coming review.
 import time { Date }
-import ./calendar { Months, Schedule, Window }
+import ./calendar { Months, OffCalendar, Schedule, Window }
 import ./events { Event, Measure }
 import ./policy { Rule }
 import ./recovery
@@ -41,7 +41,7 @@ pub data DropOut { months: Months, review: Date }
 
 // Forecasts the next review, or if `not_before` is given, the first coming one on or after that
 // day.
-pub fn Outlook.of(shop: Shop, today: Date, not_before: Date? = none) -> Outlook {
+pub fn Outlook.of(shop: Shop, today: Date, not_before: Date? = none) -> Outlook fails OffCalendar {
   spec schedule = shop.policy.reviews
 
   // The history has every review so far, as the records stood on its day.

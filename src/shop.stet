@@ -19,7 +19,7 @@ pub InvalidShop is Shown {
 }
 
 // A misspelled field or a repeated id is refused, since skipping it would change a score unseen.
-pub fn Shop.from_json(source: [u8]) -> Shop {
+pub fn Shop.from_json(source: [u8]) -> Shop fails InvalidShop {
   json.decode_strict<Shop>(source) catch e {
     fail InvalidShop { path: e.path, reason: "{e.reason}" }
   }
