@@ -23,6 +23,23 @@ test "an order that's due before the review isn't forecast as late while there's
   expect overdue.open == [] and overdue.mistakes.size == 1
 }
 
+// With its three open orders June has ten, so July's review will look at June alone.
+fn busy_june(good_in_april: Size) -> Shop {
+  june = on_time(5, "2026-06-05") + late(2, "2026-06-05") + List.filled(3, unshipped("2026-06-25"))
+  shop_of(on_time(good_in_april, "2026-04-10") + june)
+}
+
+test "the number allows for open orders that will shorten the window" {
+  // Over three months, that's 17 of 19 and one short, or 18 of 20 and on target.
+  prospect = prospect_on("2026-06-20", busy_june(each(12, 13)))
+  expect prospect.for_badge == :good_orders(13, day("2026-06-01"), day("2026-06-30"))
+}
+
+test "an open order that will bring the count up to the minimum doesn't hide probation" {
+  prospect = prospect_on("2026-06-20", shop_of(late(3, "2026-06-05") + [unshipped("2026-06-25")]))
+  expect prospect.to_avoid_probation is some(:good_orders(9, _, _))
+}
+
 test "mistakes are listed from the last review's window on, with the dates that they drop out" {
   terms = policy_of(Rule { ..usual_rule(), wait_days: 15 })
   dates = ["2026-06-18", "2026-05-10", "2026-03-01", "2026-02-01"]
