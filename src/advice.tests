@@ -170,3 +170,45 @@ test "nothing less works, and nothing at all once it's too late or out of reach"
     }
   }
 }
+
+// Holds the real review, after every open event is done today and new orders come on these dates.
+fn grade_if_faultless(
+  asked: Question,
+  date: Date,
+  prospect: Prospect,
+  new_orders: [Date],
+) -> Grade {
+  measure = prospect.assessment.measure
+  var entered = rewound(asked.shop, asked.today)
+  for event in prospect.open { close(edit entered, event, measure, asked.today, true) }
+  for at, due in new_orders { entered.records.orders["good {at}"] = good_order(due) }
+  held = review.hold(date, review.gather(entered, date, date))
+  held.assessments.first_where(found => found.measure == measure)?.grade
+    else panic("the measure has a rule")
+}
+
+// Returns the dates of the new orders that make up the number, or none if nothing was promised.
+fn new_orders_for(edit rng: random.Rng, need: Need?, open: [Event], today: Date) -> List<Date>? {
+  :good_orders(count, first, last) = (need else return []) else return none
+  missing = Int(count) - open.count(event => first <= event.date and event.date <= last)
+  days = max(first, today).through(last)
+  List.filled_by(max(missing, 0), _ => days[rng.below(days.size)])
+}
+
+test "a seller who reaches the number and makes no new mistake gets what it promised" (seed: u64) {
+  var rng = random.new(seed)
+  for _ in 0..40 {
+    asked = random_question(u64(rng.below(1 << 48)))
+    coming = asked.ask().forecast
+    for prospect in coming.prospects {
+      if new_orders_for(edit rng, prospect.for_badge, prospect.open, asked.today) is some(dates) {
+        expect grade_if_faultless(asked, coming.date, prospect, dates) == :meets_target
+      }
+
+      need = prospect.to_avoid_probation
+      if new_orders_for(edit rng, need, prospect.open, asked.today) is some(dates) {
+        expect grade_if_faultless(asked, coming.date, prospect, dates) != :below_probation
+      }
+    }
+  }
+}

@@ -97,6 +97,21 @@ fn slow_down_replies(edit rng: random.Rng, edit entered: Shop) {
   }
 }
 
+// Adds a good spell that only a wide window has, and a rush of open orders that may shorten it.
+fn add_rush(edit rng: random.Rng, edit entered: Shop, today: Date) {
+  for at in 0..rng.below(20) {
+    entered.records.orders["earlier {at}"] = fixtures.good_order(plus(today, -35 - rng.below(30)))
+  }
+
+  for at in 0..rng.below(8) {
+    entered.records.orders["rush {at}"] = Order {
+      placed: today,
+      ship_by: plus(today, rng.below(15)),
+      messages: [Message { received: today }],
+    }
+  }
+}
+
 // Varies what `random_shop` holds fixed: the schedule, the time for a reply, and which rules and
 // lines there are.
 pub fn random_question(seed: u64) -> Question {
@@ -120,5 +135,6 @@ pub fn random_question(seed: u64) -> Question {
   }
 
   not_before = if rng.below(2) == 0 { none } else { plus(today, rng.below(120) - 10) }
+  if rng.below(3) == 0 { add_rush(edit rng, edit entered, today) }
   Question { shop: entered, today, not_before }
 }
