@@ -1,6 +1,13 @@
 # Notes
 
 ## Open questions
+- **Should the number allow for open orders that go wrong?** Here it assumes no new mistakes. With one
+  late reply, three open messages and a 50% target, I'm told "1 more". If I answer one and ignore the
+  other two, I miss the target. The alternative is to count every open event as late until it's done,
+  which would say 2, and would show most shops with open orders as falling short.
+- **Should the number still hold if more new orders come?** Here it's the smallest, as the spec says.
+  In a widened window 1 more may do, while 3 more shorten the window and then it takes 13. The report
+  doesn't warn of that. The alternative is a second number, from which on every count is safe.
 - **Should an extension that was agreed after a review change that review?** Here it does. The spec
   says "never as late before its agreed date", so an order's latest agreed date holds at every
   review. A marketplace that doesn't reopen its reviews may have been harsher than the replay.
@@ -14,7 +21,7 @@
 2. An order is never counted as late before its agreed date, nor if I shipped it by then.
 3. My score is compared with a target as an exact fraction. Nothing is rounded for or against me.
 4. The number of good orders that I'm told I need is the smallest that would meet the target at
-   that review.
+   that review. Finishing my other open orders on time never spoils it.
 5. A review counts just the events that are mature and inside its window, and the window is widened
    only when I have too few of them.
 6. A mistake never counts again once the date by which I was told it would be gone has come.
@@ -26,9 +33,9 @@
 - An "extension" to a date before `ship_by` changes nothing.
 - A monthly review on a day that a month lacks is held on that month's last day.
 - Ids are compared exactly, and an order and an inquiry may have the same one.
-- Once a review's windows have closed, only answers to messages that are still open can help. I'm
-  told the fewest of those that would do, in whichever window has enough of them. "Too late" means
-  that no answers would do, and its number is what new ones would have taken.
+- Once a review's windows have closed, only answers to messages that are still open can help. "Too
+  late" means that no answers would do, and its number is what new ones would have taken.
+- If two windows need the same number of good orders, I'm given the wider one's dates.
 - Scores are shown rounded down.
 - Mistakes that are too old for both the latest review and the forecast one aren't listed, though a
   later, wider window could count them again.

@@ -80,9 +80,12 @@ messages for each conversation that has no order.
   listed as hurting if it's below the badge's target.
 - **Maturity.** An event counts once the day of its deadline or rating, and `wait_days` more, have
   ended. Good ones wait as long as bad ones, and the window moves back to match.
-- **The forecast** uses only what's known today. Open orders and messages count neither way, and can
-  be among the good ones needed. Each measure has its own number. More orders can shorten a widened
-  window and so drop old good ones, which means that going past the number doesn't always keep the
+- **The forecast** uses only what's known today. Open orders and messages aren't in the score yet.
+  But the review will count them however they end, so they count toward `widen_below`, and toward
+  the `minimum` for probation.
+- **The number of good orders** assumes no new mistakes, and the open ones within its dates are the
+  first of them. Each measure has its own number. New orders can shorten a widened window and so
+  drop old good ones, which means that going past the number with new orders doesn't always keep the
   target met. Run it again as orders come in.
 
 ## The library
@@ -112,10 +115,10 @@ Proved of what `Outlook.of` returns, for every shop, day and review:
 - An order counts at most once in each score. A parcel is held against the shop only once every
   agreed date has gone by without its leaving.
 - The stated number of good orders meets the target in that review's real windows, and no smaller
-  number does, even where they'd shorten the window. The stated dates are exactly the shortest
-  window's. If there's no number, none would do. There's one exception, under "only tested".
-- "Too late for this review" is said only when the shortest window has closed, and too few of the
-  events that are listed as open are in it.
+  number does, even where they'd shorten the window. The stated dates are exactly those of the window
+  that the review would then use. If there's no number, none would do.
+- Once the windows have closed, the number asks only for messages that are still open. "Too late for
+  this review" is said just when no number of those would do, though new ones would have.
 - Each mistake that's listed is a real one. Its drop-out date for a window is the first coming review
   at which it's too old, and it stays too old for that window and any shorter one.
 
@@ -130,10 +133,6 @@ has to be made in both places. [src/harms.stet](src/harms.stet) has what no rule
 Only tested:
 - That there's an outlook at all, and not an error about the calendar's ends.
 - That the list of open events is right, that no recent mistake is left out, and the order of both.
-- The exception. Once the shortest window has closed with too few open events in it, the forecast may
-  count on open messages in a wider one, and state that window's dates. (It takes a `reply_days`
-  that's longer than a window.) It's tested that the number is the fewest of those messages, that any
-  of them will do, and that "too late" isn't said while they would.
 - Reading the file, up to a target's text, and writing the report.
 
 Besides examples, the tests ask about random shops on random schedules, days and reviews. They compare

@@ -5,15 +5,17 @@ import ./events { Event, Measure }
 import ./fixtures { good_order }
 import ./outlook { Need, Prospect }
 import ./records { Message, Order }
-import ./review { Grade }
+import ./recovery { Goal }
+import ./review { Assessment }
 import ./samples { Question, plus, random_question }
 import ./shop { Shop }
+import ./target { Tally }
 
 // One good order more: an open one that's done today, or a new one with this date.
 type Deed = finish(Event) | add(Date)
 
-// One number of a forecast, with the grades that it promises.
-data Advice { asked: Question, review: Date, prospect: Prospect, need: Need, wanted: List<Grade> }
+// One number of a forecast, with what it promises.
+data Advice { asked: Question, review: Date, prospect: Prospect, need: Need, goal: Goal }
 
 // A test gets too few seeds to meet a closed window with open messages, so each gives many shops.
 fn advice_from(seed: u64) -> List<Advice> {
@@ -25,13 +27,15 @@ fn advice_for(asked: Question) -> List<Advice> {
   coming = asked.ask().forecast
   var found = List<Advice>()
   for prospect in coming.prospects {
+    rule = prospect.assessment.rule
     if prospect.for_badge is some(need) {
-      found.push(Advice { asked, review: coming.date, prospect, need, wanted: [:meets_target] })
+      goal = Goal { line: rule.badge, minimum: rule.minimum }
+      found.push(Advice { asked, review: coming.date, prospect, need, goal })
     }
 
     if prospect.to_avoid_probation is some(need) {
-      wanted: List<Grade> = [:meets_target, :below_target, :too_few]
-      found.push(Advice { asked, review: coming.date, prospect, need, wanted })
+      goal = Goal { line: rule.probation else panic("probation has a line"), minimum: 0 }
+      found.push(Advice { asked, review: coming.date, prospect, need, goal })
     }
   }
 
@@ -65,47 +69,58 @@ fn rewound(take entered: Shop, today: Date) -> Shop {
   entered
 }
 
-// An open event is either done today, or withdrawn so that it counts neither way.
-fn close(edit entered: Shop, event: Event, measure: Measure, today: Date, is_done: Bool) {
+fn finish(edit entered: Shop, event: Event, measure: Measure, today: Date) {
   match event.source {
-    :inquiry(id) => entered.records.inquiries[id] = closed_messages(event, today, is_done)
+    :inquiry(id) => entered.records.inquiries[id] = answered(event, today)
     :order(id) => {
       edit order = entered.records.orders.get(id) else panic("an event has its order")
       if measure is :replies {
-        order.messages = closed_messages(event, today, is_done)
-      } else if is_done {
-        order = Order { ..order, shipped: today }
+        order.messages = answered(event, today)
       } else {
-        order = Order { ..order, canceled: today }
+        order = Order { ..order, shipped: today }
       }
     }
   }
 }
 
-fn closed_messages(event: Event, today: Date, is_done: Bool) -> List<Message> {
-  if is_done { [Message { received: event.date, answered: today }] } else { [] }
+fn answered(event: Event, today: Date) -> List<Message> {
+  [Message { received: event.date, answered: today }]
 }
 
-fn Advice.held_after(self, deeds: [Deed]) -> review.Assessment {
-  measure = @prospect.assessment.measure
-  var entered = rewound(@asked.shop, @asked.today)
-  for event in @prospect.open {
-    close(edit entered, event, measure, @asked.today, deeds.has(:finish(event)))
-  }
-
-  for at, deed in deeds {
-    if deed is :add(date) { entered.records.orders["good {at}"] = good_order(date) }
-  }
-
-  review.hold(@review, review.gather(entered, @review, @review)).assessments
-      .first_where(found => found.measure == measure)
+// Holds the real review, after every open event is done today and new orders come on these dates.
+fn held_if_faultless(
+  asked: Question,
+  date: Date,
+  prospect: Prospect,
+  new_orders: [Date],
+) -> Assessment {
+  measure = prospect.assessment.measure
+  var entered = rewound(asked.shop, asked.today)
+  for event in prospect.open { finish(edit entered, event, measure, asked.today) }
+  for at, due in new_orders { entered.records.orders["good {at}"] = good_order(due) }
+  held = review.hold(date, review.gather(entered, date, date))
+  held.assessments.first_where(found => found.measure == measure)
     else panic("the measure has a rule")
 }
 
-fn Advice.is_met_by(self, deeds: [Deed]) -> Bool { @wanted.has(@held_after(deeds).grade) }
+// The open events that aren't among the deeds still happen, but are left out of the score.
+fn Advice.is_met_by(self, deeds: [Deed]) -> Bool {
+  new_orders = deeds.filter_map(deed => if deed is :add(date) { date } else { none })
+  found = held_if_faultless(@asked, @review, @prospect, new_orders)
+  others =
+    @prospect.open.count(event => found.window.has(event.date) and not deeds.has(:finish(event)))
+  tally = Tally { count: found.tally.count - others, points: found.tally.points - others }
+  tally.count >= @goal.minimum and tally.meets(@goal.line)
+}
 
-// Returns what can still be done between two dates, in a random order. That's each open event, and
-// `new_orders` new ones unless the dates have passed.
+fn Advice.finishing(self, first: Date, last: Date) -> List<Deed> {
+  @prospect.open
+    .filter(event => first <= event.date and event.date <= last)
+    .map(event => Deed.finish(event))
+}
+
+// Returns what can still be done between two dates. That's the open events in a random order, and
+// then `new_orders` new ones unless the dates have passed.
 fn Advice.possible(
   self,
   edit rng: random.Rng,
@@ -113,15 +128,13 @@ fn Advice.possible(
   last: Date,
   new_orders: Int,
 ) -> List<Deed> {
-  var deeds = @prospect.open
-    .filter(event => first <= event.date and event.date <= last)
-    .map(event => Deed.finish(event))
+  var deeds = @finishing(first, last)
+  rng.shuffle(edit deeds)
   days = max(first, @asked.today).through(last)
   if not days.is_empty() {
     for _ in 0..new_orders { deeds.push(:add(days[rng.below(days.size)])) }
   }
 
-  rng.shuffle(edit deeds)
   deeds
 }
 
@@ -139,15 +152,16 @@ test "the first and last of the stated dates count, and the days beyond them don
   for advice in advice_from(seed) {
     :good_orders(count, first, last) = advice.need else continue
     for date in [first, last] {
-      expect advice.is_met_by(List.filled(Int(count), Deed.add(date)))
-    }
+      deeds = advice.finishing(first, last) + List.filled(Int(count), Deed.add(date))
+      expect advice.is_met_by(deeds[..Int(count)])
 
-    all_but_one = List.filled(Int(count) - 1, Deed.add(first))
-    expect not advice.is_met_by(all_but_one + [Deed.add(plus(last, 1))])
+      all_but_one = copy deeds[..Int(count) - 1]
+      expect not advice.is_met_by(all_but_one + [Deed.add(plus(last, 1))])
 
-    // An earlier day may be in a wider window.
-    if advice.prospect.assessment.rule.window_months.size == 1 {
-      expect not advice.is_met_by(all_but_one + [Deed.add(plus(first, -1))])
+      // An earlier day may be in a wider window.
+      if advice.prospect.assessment.rule.window_months.size == 1 {
+        expect not advice.is_met_by(all_but_one + [Deed.add(plus(first, -1))])
+      }
     }
   }
 }
@@ -155,11 +169,11 @@ test "the first and last of the stated dates count, and the days beyond them don
 test "nothing less works, and nothing at all once it's too late or out of reach" (seed: u64) {
   var rng = random.new(seed)
   for advice in advice_from(seed) {
-    window = advice.prospect.assessment.window
-    newest_first = advice.prospect.open.filter(event => event.date <= window.last).reversed()
+    long_ago = fixtures.day("2026-01-01")
+    newest_first = advice.finishing(long_ago, advice.prospect.assessment.window.last).reversed()
     plans = [
-      advice.possible(edit rng, fixtures.day("2026-01-01"), advice.review, 12),
-      newest_first.map(event => Deed.finish(event)) + List.filled(12, Deed.add(advice.asked.today)),
+      advice.possible(edit rng, long_ago, advice.review, 12),
+      newest_first + List.filled(12, Deed.add(advice.asked.today)),
     ]
 
     for plan in plans {
@@ -169,22 +183,6 @@ test "nothing less works, and nothing at all once it's too late or out of reach"
       }
     }
   }
-}
-
-// Holds the real review, after every open event is done today and new orders come on these dates.
-fn grade_if_faultless(
-  asked: Question,
-  date: Date,
-  prospect: Prospect,
-  new_orders: [Date],
-) -> Grade {
-  measure = prospect.assessment.measure
-  var entered = rewound(asked.shop, asked.today)
-  for event in prospect.open { close(edit entered, event, measure, asked.today, true) }
-  for at, due in new_orders { entered.records.orders["good {at}"] = good_order(due) }
-  held = review.hold(date, review.gather(entered, date, date))
-  held.assessments.first_where(found => found.measure == measure)?.grade
-    else panic("the measure has a rule")
 }
 
 // Returns the dates of the new orders that make up the number, or none if nothing was promised.
@@ -202,12 +200,12 @@ test "a seller who reaches the number and makes no new mistake gets what it prom
     coming = asked.ask().forecast
     for prospect in coming.prospects {
       if new_orders_for(edit rng, prospect.for_badge, prospect.open, asked.today) is some(dates) {
-        expect grade_if_faultless(asked, coming.date, prospect, dates) == :meets_target
+        expect held_if_faultless(asked, coming.date, prospect, dates).grade == :meets_target
       }
 
       need = prospect.to_avoid_probation
       if new_orders_for(edit rng, need, prospect.open, asked.today) is some(dates) {
-        expect grade_if_faultless(asked, coming.date, prospect, dates) != :below_probation
+        expect held_if_faultless(asked, coming.date, prospect, dates).grade != :below_probation
       }
     }
   }

@@ -52,6 +52,14 @@ pub spec fn verdicts_of(events: [Event]) -> [Verdict] {
   events.filter_map(event => verdict_of(event))
 }
 
+pub spec fn date_if_open(event: Event?) -> Date? {
+  if event is some(known) and known.outcome is :open(_) { known.date } else { none }
+}
+
+pub spec fn open_dates_of(events: [Event]) -> [Date] {
+  events.filter_map(event => date_if_open(event))
+}
+
 // Returns the events of one measure as they stood on the day `as_of`.
 pub fn of_measure(records: Records, measure: Measure, reply_days: u32, as_of: Date) -> List<Event> {
   // An order counts at most once in each measure.
@@ -63,6 +71,10 @@ pub fn of_measure(records: Records, measure: Measure, reply_days: u32, as_of: Da
     verdicts_of(result) == verdicts.on_records(records, measure, reply_days, as_of)
   }
 
+  claim if succeeds {
+    open_dates_of(result) == verdicts.open_dates(records, measure, reply_days, as_of)
+  }
+
   var events = List<Event>()
   for id, order in records.orders {
     invariant every other: Text {
@@ -72,6 +84,10 @@ pub fn of_measure(records: Records, measure: Measure, reply_days: u32, as_of: Da
     invariant verdicts_of(events)
         + verdicts.on_orders(_rest.entry_list(), measure, reply_days, as_of)
       == verdicts.on_orders(records.orders.entry_list(), measure, reply_days, as_of)
+
+    invariant open_dates_of(events)
+        + verdicts.open_orders(_rest.entry_list(), measure, reply_days, as_of)
+      == verdicts.open_orders(records.orders.entry_list(), measure, reply_days, as_of)
 
     found = match measure {
       :dispatch => dispatch(:order(id), order, as_of)
@@ -86,6 +102,10 @@ pub fn of_measure(records: Records, measure: Measure, reply_days: u32, as_of: Da
     for id, messages in records.inquiries {
       invariant verdicts_of(events) + verdicts.on_inquiries(_rest.entry_list(), reply_days, as_of)
         == verdicts.on_records(records, measure, reply_days, as_of)
+
+      invariant open_dates_of(events)
+          + verdicts.open_inquiries(_rest.entry_list(), reply_days, as_of)
+        == verdicts.open_dates(records, measure, reply_days, as_of)
 
       if first_reply(:inquiry(id), messages, reply_days, as_of) is some(event) {
         events.push(event)
@@ -113,6 +133,7 @@ fn dispatch(take source: Source, order: Order, as_of: Date) -> Event? {
   claim if is_late { missed_every_date(order, as_of) }
   claim if missed_every_date(order, as_of) and order.canceled is none { is_late }
   claim verdict_of(result) == verdicts.on_dispatch(old source, order, as_of)
+  claim date_if_open(result) == verdicts.open_dispatch(order, as_of)
 
   if as_of < order.placed { return none }
   due = agreed_date(order)
@@ -129,6 +150,10 @@ fn agreed_date(order: Order) -> Date {
 fn first_reply(take source: Source, messages: [Message], reply_days: u32, as_of: Date) -> Event? {
   claim if succeeds {
     verdict_of(result) == verdicts.on_reply(old source, messages, reply_days, as_of)
+  }
+
+  claim if succeeds {
+    date_if_open(result) == verdicts.open_reply(messages, reply_days, as_of)
   }
 
   opened = try known_on(as_of, messages.map(message => message.received).min())

@@ -64,6 +64,33 @@ fn model_results(entered: Shop, measure: Measure, as_of: Date) -> List<Result> {
   results
 }
 
+fn conversation_begun(source: Source, messages: [Message], as_of: Date) -> (Source, Date)? {
+  (source, try messages.map(message => message.received).filter(on => on <= as_of).min())
+}
+
+fn dispatch_begun(source: Source, order: Order, as_of: Date) -> (Source, Date)? {
+  if as_of < order.placed or (order.canceled is some(on) and on <= as_of) { return none }
+  (source, try (order.extended_to + [order.ship_by]).max())
+}
+
+// Returns what has begun by `as_of`, and has been neither judged nor called off.
+fn model_open(entered: Shop, measure: Measure, as_of: Date) -> List<(Source, Date)> {
+  var begun = entered.records.orders.filter_map((id, order) => match measure {
+    :dispatch => dispatch_begun(:order(id), order, as_of)
+    :replies => conversation_begun(:order(id), order.messages, as_of)
+    :ratings => none
+  })
+
+  if measure is :replies {
+    begun += entered.records.inquiries.filter_map(
+      (id, messages) => conversation_begun(:inquiry(id), messages, as_of)
+    )
+  }
+
+  judged = model_results(entered, measure, as_of).map(one => one.source)
+  begun.filter(((source, _)) => not judged.has(source))
+}
+
 fn model_wait(entered: Shop, found: Assessment) -> Int {
   Int(found.rule.wait_days) + if found.measure is :replies { entered.policy.reply_days } else { 0 }
 }
@@ -72,18 +99,10 @@ fn months_before(date: Date, months: Int) -> Date {
   date.plus_months(-months) else panic("off the calendar")
 }
 
-// Returns what a review on `date` counts in a window of this length.
-fn model_count(
-  entered: Shop,
-  found: Assessment,
-  date: Date,
-  as_of: Date,
-  months: Int,
-) -> List<Result> {
-  wait = model_wait(entered, found)
-  start = months_before(date, months)
-  model_results(entered, found.measure, as_of)
-    .filter(one => start <= plus(one.date, wait) and plus(one.date, wait) < date)
+// Whether a review on `date` counts an event of this day, in a window of this length.
+fn model_covers(entered: Shop, found: Assessment, date: Date, months: Int, dated: Date) -> Bool {
+  mature = plus(dated, model_wait(entered, found))
+  months_before(date, months) <= mature and mature < date
 }
 
 fn is_below(results: [Result], line: target.Target) -> Bool {
@@ -103,11 +122,15 @@ fn check_review(entered: Shop, date: Date, as_of: Date, standing: Standing, all:
   var expected = Standing.badge
   for found in all {
     rule = found.rule
-    var counted = List<Result>(), months_used = 0
+    judged = model_results(entered, found.measure, as_of)
+    open = model_open(entered, found.measure, as_of)
+    var counted = List<Result>(), volume = 0, months_used = 0
     for months in rule.window_months {
-      counted = model_count(entered, found, date, as_of, months)
+      counted = judged.filter(one => model_covers(entered, found, date, months, one.date))
+      volume =
+        counted.size + open.count(((_, dated)) => model_covers(entered, found, date, months, dated))
       months_used = months
-      if counted.size >= rule.widen_below { break }
+      if volume >= rule.widen_below { break }
     }
 
     expect found.window.months == months_used
@@ -117,15 +140,13 @@ fn check_review(entered: Shop, date: Date, as_of: Date, standing: Standing, all:
       == counted.filter(one => is_below([one], rule.badge)).map(one => one.source)
 
     is_judged = counted.size >= rule.minimum
-    expect (found.grade is :too_few) == not is_judged
+    is_on_probation =
+      volume >= rule.minimum and rule.probation is some(line) and is_below(counted, line)
+    expect (found.grade is :too_few) == (not is_judged and not is_on_probation)
     expect (found.grade is :meets_target) == (is_judged and not is_below(counted, rule.badge))
-    expect (found.grade is :below_probation)
-      == (is_judged and rule.probation is some(line) and is_below(counted, line))
+    expect (found.grade is :below_probation) == is_on_probation
 
-    if is_judged and rule.probation is some(line) and is_below(counted, line) {
-      expected = :probation
-    }
-
+    if is_on_probation { expected = :probation }
     if expected is :badge and (not is_judged or is_below(counted, rule.badge)) {
       expected = :no_badge
     }
@@ -160,34 +181,12 @@ test "so does a later review, on any schedule" (seed: u64) {
   check_outlook(asked.shop, asked.today, asked.ask())
 }
 
-// Returns what has begun by `as_of` and hasn't been called off, whether it's been judged or not.
-fn model_begun(entered: Shop, measure: Measure, as_of: Date) -> List<Source> {
-  orders = entered.records.orders.filter_map((id, order) => {
-    is_begun = match measure {
-      :dispatch => order.placed <= as_of and not (order.canceled is some(on) and on <= as_of)
-      :replies => order.messages.any(message => message.received <= as_of)
-      :ratings => false
-    }
-
-    if is_begun { Source.order(id) } else { none }
-  })
-
-  if measure is not :replies { return orders }
-  orders + entered.records.inquiries.filter_map((id, messages) => {
-    if messages.any(message => message.received <= as_of) { Source.inquiry(id) } else { none }
-  })
-}
-
 test "what's listed as open is all that has begun and isn't judged yet" (seed: u64) {
   asked = random_question(seed)
   for prospect in asked.ask().forecast.prospects {
-    measure = prospect.assessment.measure
-    judged = model_results(asked.shop, measure, asked.today).map(one => one.source)
-    expected =
-      model_begun(asked.shop, measure, asked.today).filter(source => not judged.has(source))
-    expect prospect.open.size == expected.size
-    expect expected.all(source => prospect.open.any(event => event.source == source))
-    expect prospect.open.map(event => event.date).is_sorted()
+    expected = model_open(asked.shop, prospect.assessment.measure, asked.today)
+    expect prospect.open.map(event => (event.source, event.date))
+      == expected.sorted_by(((_, dated)) => dated)
   }
 }
 

@@ -2,12 +2,10 @@
 import time { Date }
 import ./calendar { Months, OffCalendar, Schedule, Window }
 import ./events { Event, Measure }
-import ./policy { Rule }
-import ./recovery
-import ./review { Assessment, Evidence, Review, Standing, scores_of }
-import ./rules { Case, Score }
+import ./recovery { Goal }
+import ./review { Assessment, Evidence, Review, Standing }
+import ./rules { Case }
 import ./shop { Shop }
-import ./target { Target }
 
 // `history` has every review that has been held, so its last one gives today's standing.
 pub data Outlook { today: Date, history: List<Review>, forecast: Forecast }
@@ -24,7 +22,7 @@ pub data Prospect {
   open: List<Event>,
 }
 
-// Each count is the smallest that would meet the target. Open events may be among them.
+// Each count is the smallest that would meet the target. Open events are the first of them.
 pub type Need =
   | good_orders(count: i128, first: Date, last: Date)  // Their events need dates in this range.
   | too_late(count: i128)                              // That many can no longer mature in time.
@@ -154,14 +152,14 @@ fn prospect_for(shop: Shop, evidence: Evidence, history: [Review], today: Date) 
   }
 
   assessment = review.assess(evidence)
-  open = oldest_first(evidence.events.filter(event => event.outcome is :open(_)))
+  rule = evidence.rule
   var for_badge: Need? = none, to_avoid_probation: Need? = none
   if assessment.grade is not :meets_target {
-    for_badge = need(evidence, evidence.rule.badge, open, today)
+    for_badge = need(evidence, Goal { line: rule.badge, minimum: rule.minimum }, today)
   }
 
-  if assessment.grade is :below_probation and evidence.rule.probation is some(line) {
-    to_avoid_probation = need(evidence, line, open, today)
+  if assessment.grade is :below_probation and rule.probation is some(line) {
+    to_avoid_probation = need(evidence, Goal { line, minimum: 0 }, today)
   }
 
   last_window = latest_window(history, evidence.measure)
@@ -170,7 +168,7 @@ fn prospect_for(shop: Shop, evidence: Evidence, history: [Review], today: Date) 
     for_badge,
     to_avoid_probation,
     mistakes: list_mistakes(shop, evidence, assessment.window, last_window, today),
-    open,
+    open: oldest_first(evidence.events.filter(event => event.outcome is :open(_))),
   }
 }
 
@@ -179,74 +177,29 @@ fn latest_window(history: [Review], measure: Measure) -> Window? {
   latest.assessments.first_where(assessment => assessment.measure == measure)?.window
 }
 
-fn need(evidence: Evidence, goal: Target, open: [Event], today: Date) -> Need {
-  require not goal.is_above(evidence.measure.best)
+fn need(evidence: Evidence, goal: Goal, today: Date) -> Need {
+  require not goal.line.is_above(evidence.measure.best)
 
   claim every case: Case {
-    if evidence.is_for(case) and case.as_of == today { case.is_needed(goal, open, result) }
+    if evidence.is_for(case) and case.as_of == today { case.is_needed(goal, result) }
   }
-
-  count = recovery.good_needed(evidence.candidates, evidence.rule, goal, evidence.measure.best)
-    else return :out_of_reach
 
   prove every case: Case {
-    if evidence.is_for(case) { windows_are_real(evidence, case, open) }
+    if evidence.is_for(case) { windows_are_real(evidence, case) }
   } by {
-    real_windows(evidence, case, open)
+    real_windows(evidence, case)
   }
 
-  // Once the window has closed, only messages that came in time and are still open can help.
-  shortest = evidence.candidates[0].window
-  if today <= shortest.last or count <= open_in(shortest, open) {
-    return :good_orders(count, shortest.first, shortest.last)
+  // Once the windows have closed, only messages that came in time and are still open can help.
+  Evidence { candidates, rule, measure, .. } = evidence
+  can_add = today <= candidates[0].window.last
+  if recovery.good_needed(candidates, rule.widen_below, goal, measure.best, can_add) is some(plan) {
+    return :good_orders(plan.count, plan.window.first, plan.window.last)
   }
 
-  older_needed(evidence, goal, open) else :too_late(count)
-}
-
-fn open_in(window: Window, open: [Event]) -> Size { open.count(event => window.has(event.date)) }
-
-// If an answer may take longer than a window lasts, some open messages are in a wider window alone.
-fn older_needed(evidence: Evidence, goal: Target, open: [Event]) -> Need? {
-  require not goal.is_above(evidence.measure.best)
-
-  claim if result is some(found) {
-    found is :good_orders(count, first, last)
-      and count >= 0
-      and rules.would_meet(
-        scores_of(evidence.candidates),
-        evidence.rule,
-        goal,
-        evidence.measure.best,
-        count,
-      )
-      and any at in 1..evidence.candidates.size {
-        window = evidence.candidates[at].window
-        first == window.first and last == window.last and count <= open_in(window, open)
-      }
-  }
-
-  best = evidence.measure.best
-  for at in 1..evidence.candidates.size {
-    // No message that's older than a late one is still open. So any window that's passed over is
-    // flawless, and it does no harm if the answers make the review choose that one.
-    shorter = evidence.candidates[at - 1].tally
-    if shorter.points < shorter.count * best { break }
-
-    window = evidence.candidates[at].window
-    count = recovery.good_needed(evidence.candidates[at..], evidence.rule, goal, best) else continue
-    proof flawless_windows_pass(
-      scores_of(evidence.candidates),
-      at,
-      evidence.rule,
-      goal,
-      best,
-      count,
-    )
-    if count <= open_in(window, open) { return :good_orders(count, window.first, window.last) }
-  }
-
-  none
+  missed = recovery.good_needed(candidates, rule.widen_below, goal, measure.best, true)
+    else return :out_of_reach
+  :too_late(missed.count)
 }
 
 // Lists the mistakes that were behind today's standing, and all that have come since.
@@ -287,36 +240,16 @@ fn effect_in(window: Window, day: Date) -> Effect {
 
 fn oldest_first(listed: [Event]) -> List<Event> { listed.sorted_by(event => event.date) }
 
-spec fn is_flawless(score: Score, best: Int) -> Bool { score.points >= score.count * best }
-
-// If the wider windows alone would meet the target, then flawless shorter ones don't spoil that.
-proof fn flawless_windows_pass(
-  scores: [Score],
-  at: Int,
-  rule: Rule,
-  goal: Target,
-  best: Int,
-  extra: Int,
-) {
-  require 0 <= at < scores.size, extra >= 0, rule.widen_below >= rule.minimum
-  require target.reaches(best, 1, goal),
-    every shorter in 0..at { is_flawless(scores[shorter], best) }
-  require rules.would_meet(scores[at..], rule, goal, best, extra)
-
-  claim rules.would_meet(scores, rule, goal, best, extra)
-}
-
 // Whether what `need` reads from the windows is what the case says of them.
-spec fn windows_are_real(evidence: Evidence, case: Case, open: [Event]) -> Bool {
+spec fn windows_are_real(evidence: Evidence, case: Case) -> Bool {
   every at, candidate in evidence.candidates {
     case.spans(at, candidate.window.first, candidate.window.last)
-      and case.open_in(at, open) == open_in(candidate.window, open)
       and case.is_closed() == (candidate.window.last < case.as_of)
   }
 }
 
-proof fn real_windows(evidence: Evidence, case: Case, open: [Event]) {
+proof fn real_windows(evidence: Evidence, case: Case) {
   require evidence.is_for(case)
 
-  claim windows_are_real(evidence, case, open)
+  claim windows_are_real(evidence, case)
 }

@@ -1,71 +1,101 @@
 // How many more good orders it would take to meet a target at one review.
 //
-// More isn't always better. Good orders add volume, which can shorten the window, and that drops
+// More isn't always better. New orders add volume, which can shorten the window, and that drops
 // older orders, both good and bad. So each window is tried, and the smallest answer wins.
-import ./policy { Rule }
+//
+// A window's open events are the first of its good ones. They're part of its volume already.
+import ./calendar { Window }
 import ./review { Candidate, scores_of }
-import ./rules { is_chosen, suffices, would_meet }
+import ./rules { would_meet }
 import ./target { Points, Tally, Target }
 
-// Returns none if no number would do, which takes a perfect target and a recent mistake.
-pub fn good_needed(candidates: [Candidate], rule: Rule, goal: Target, best: Points) -> i128? {
-  require not goal.is_above(best)
+// A line to reach, with at least `minimum` events judged.
+pub data Goal { line: Target, minimum: Size }
 
-  claim if result is some(needed) {
-    needed >= 0 and would_meet(scores_of(candidates), rule, goal, best, needed)
-  }
+// A number of good events, and the window that the review would use with them.
+pub data Plan { count: i128, window: Window }
 
-  claim every extra: i128 {
-    if extra >= 0 and would_meet(scores_of(candidates), rule, goal, best, extra) {
-      result is some(needed) and needed <= extra
+// Returns none if no number would do. Without `can_add`, only the open events can help.
+pub fn good_needed(
+  candidates: [Candidate],
+  widen_below: Size,
+  goal: Goal,
+  best: Points,
+  can_add: Bool,
+) -> Plan? {
+  require not goal.line.is_above(best)
+
+  spec scores = scores_of(candidates)
+  claim if result is some(plan) {
+    any at, candidate in candidates {
+      plan.window == candidate.window
+        and would_meet(scores, at, widen_below, goal, best, can_add, plan.count)
     }
   }
 
-  var fewest: i128? = none
-  for at in 0..candidates.size {
-    invariant every extra: i128 {
+  claim every good: i128 {
+    every at in 0..candidates.size {
+      if would_meet(scores, at, widen_below, goal, best, can_add, good) {
+        result is some(plan) and plan.count <= good
+      }
+    }
+  }
+
+  var fewest: Plan? = none
+  for at, candidate in candidates {
+    invariant if fewest is some(plan) {
+      any done in 0..at {
+        plan.window == candidates[done].window
+          and would_meet(scores, done, widen_below, goal, best, can_add, plan.count)
+      }
+    }
+
+    invariant every good: i128 {
       every done in 0..at {
-        if extra >= 0
-            and is_chosen(scores_of(candidates), done, rule.widen_below, extra)
-            and suffices(scores_of(candidates)[done], rule, goal, best, extra) {
-          fewest is some(needed) and needed <= extra
+        if would_meet(scores, done, widen_below, goal, best, can_add, good) {
+          fewest is some(plan) and plan.count <= good
         }
       }
     }
 
-    here = needed_with(candidates, at, rule, goal, best) else continue
-    fewest = min(here, fewest else here)
+    count = needed_with(candidates, at, widen_below, goal, best) else continue
+    if count > candidate.open and not can_add { continue }
+
+    // In a tie the wider window wins, since more of its number is open already.
+    if fewest is some(plan) and plan.count < count { continue }
+    fewest = Plan { count, window: candidate.window }
   }
 
   fewest
 }
 
 // Returns the fewest good orders with which the review would choose this window, and pass it.
-fn needed_with(candidates: [Candidate], at: Size, rule: Rule, goal: Target, best: Points) -> i128? {
-  require at < candidates.size, not goal.is_above(best)
+fn needed_with(
+  candidates: [Candidate],
+  at: Size,
+  widen_below: Size,
+  goal: Goal,
+  best: Points,
+) -> i128? {
+  require at < candidates.size, not goal.line.is_above(best)
 
+  spec scores = scores_of(candidates)
   claim if result is some(needed) {
-    needed >= 0
-      and is_chosen(scores_of(candidates), at, rule.widen_below, needed)
-      and suffices(scores_of(candidates)[at], rule, goal, best, needed)
+    would_meet(scores, at, widen_below, goal, best, true, needed)
   }
 
-  claim every extra: i128 {
-    if extra >= 0
-        and is_chosen(scores_of(candidates), at, rule.widen_below, extra)
-        and suffices(scores_of(candidates)[at], rule, goal, best, extra) {
-      result is some(needed) and needed <= extra
+  claim every good: i128 {
+    if would_meet(scores, at, widen_below, goal, best, true, good) {
+      result is some(needed) and needed <= good
     }
   }
 
-  tally = candidates[at].tally
-  is_widest = at == candidates.size - 1
-  volume = if is_widest { rule.minimum } else { max(rule.minimum, rule.widen_below) }
-  needed = max(try shortfall(tally, goal, best), i128(volume - tally.count))
-  if candidates[..at].any(shorter => needed >= rule.widen_below - shorter.tally.count) {
-    return none
-  }
-
+  candidate = candidates[at]
+  is_passed_over = at < candidates.size - 1 and candidate.volume() < widen_below
+  count = if is_passed_over { max(goal.minimum, widen_below) } else { goal.minimum }
+  needed = max(try shortfall(candidate.tally, goal.line, best), i128(count - candidate.tally.count))
+  new_orders = max(needed - candidate.open, 0)
+  if candidates[..at].any(shorter => new_orders >= widen_below - shorter.volume()) { return none }
   needed
 }
 

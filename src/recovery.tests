@@ -1,11 +1,13 @@
 import ./fixtures { day, late, on_time, policy_of, shop_of, usual_rule }
+import ./policy { Rule }
 import ./records { Order }
 
 fn needed_in_june(orders: [Order], badge: Str) -> i128? {
   rule = Rule { ..usual_rule(), badge: fixtures.goal(badge) }
   june = day("2026-06-01")
   evidence = review.gather(shop_of(orders, policy_of(rule)), june, june)
-  good_needed(evidence[0].candidates, rule, rule.badge, 1)
+  goal = Goal { line: rule.badge, minimum: rule.minimum }
+  good_needed(evidence[0].candidates, rule.widen_below, goal, 1, true)?.count
 }
 
 test "one late parcel in twelve takes eight good ones to reach 95%" {

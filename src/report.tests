@@ -23,7 +23,7 @@ test "a shop on probation" {
     Dispatch at the review of 2026-07-01
       Counts orders due from 2026-04-01 to 2026-06-30 (widened to 3 months)
       So far: 3/5 (60.0%), below the probation line (target 90%, probation below 75%)
-      To avoid probation: 3 more on-time orders, due from 2026-06-01 to 2026-06-30
+      To avoid probation: 3 more on-time orders, due from 2026-04-01 to 2026-06-30
       To meet the target: 10 more on-time orders, due from 2026-06-01 to 2026-06-30
       Hurting: order 0, due 2026-05-10, not sent
         Drops out on 2026-07-01, or 2026-09-01 if the window is widened to 3 months

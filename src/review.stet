@@ -1,7 +1,7 @@
 // Holds one review: counts each measure's events, grades them, and decides the shop's standing.
 import time { Date }
 import ./calendar { Window }
-import ./events { Event, Measure, verdicts_of }
+import ./events { Event, Measure, open_dates_of, verdicts_of }
 import ./policy { Rule }
 import ./rules { Case, Score, is_chosen }
 import ./shop { Shop }
@@ -23,8 +23,11 @@ pub data Assessment {
   hurting: List<Event>,
 }
 
-// A window that a review could use, and what it would count there.
-pub data Candidate { window: Window, tally: Tally }
+// A window that a review could use, what it would count there, and how many more events are open.
+pub data Candidate { window: Window, tally: Tally, open: Size }
+
+// The review will count the open events too, however they end.
+pub fn Candidate.volume(self) -> Int { @tally.count + @open }
 
 // What a review knows about one measure. The candidates go from the shortest to the widest.
 pub data Evidence { measure: Measure, rule: Rule, events: List<Event>, candidates: List<Candidate> }
@@ -32,10 +35,12 @@ pub data Evidence { measure: Measure, rule: Rule, events: List<Event>, candidate
     candidates.size == rule.window_months.size,
     not rule.badge.is_above(measure.best)
 
-pub spec fn score_in(tally: Tally) -> Score { Score { count: tally.count, points: tally.points } }
+pub spec fn score_in(candidate: Candidate) -> Score {
+  Score { count: candidate.tally.count, points: candidate.tally.points, open: candidate.open }
+}
 
 pub spec fn scores_of(candidates: [Candidate]) -> [Score] {
-  candidates.map(candidate => score_in(candidate.tally))
+  candidates.map(candidate => score_in(candidate))
 }
 
 pub spec fn Evidence.case(self, shop: Shop, date: Date, as_of: Date) -> Case {
@@ -105,14 +110,14 @@ fn gather_one(shop: Shop, measure: Measure, rule: Rule, date: Date, as_of: Date)
   known = events.of_measure(shop.records, measure, shop.policy.reply_days, as_of)
   candidates = rule.window_months.map(months => {
     window = calendar.window_before(date, months, shop.policy.maturity_days(measure, rule))
-    Candidate { window, tally: count_in(window, known) }
+    Candidate { window, tally: count_in(window, known), open: open_in(window, known) }
   })
 
   spec case = Case { shop, measure, rule, review: date, as_of }
   prove every at, months in rule.window_months { case.has_window(months, candidates[at].window) }
 
   prove every at, months in rule.window_months {
-    score_in(candidates[at].tally) == rules.score_of(case.counted(months))
+    score_in(candidates[at]) == case.score(months)
   } by {
     window_is_covered(case, months, candidates[at].window)
   }
@@ -125,12 +130,22 @@ fn count_in(window: Window, known: [Event]) -> Tally {
     == known.count(event => window.has(event.date) and event.outcome is not :open(_))
   claim result.points
     == known.sum(event => if window.has(event.date) { Int(event.points() else 0) } else { 0 })
-  claim score_in(result) == rules.score_of(within(window, verdicts_of(known))) by {
+  spec counted = within(window, verdicts_of(known))
+  claim result.count == counted.size
+      and result.points == counted.sum(verdict => verdict.points) by {
     events_add_up(window, known)
   }
 
   earned = known.filter_map(event => if window.has(event.date) { event.points() } else { none })
   Tally { count: earned.size, points: earned.sum(points => Int(points)) }
+}
+
+fn open_in(window: Window, known: [Event]) -> Size {
+  claim result == open_dates_of(known).count(day => window.first <= day and day <= window.last) by {
+    open_events_add_up(window, known)
+  }
+
+  known.count(event => window.has(event.date) and event.outcome is :open(_))
 }
 
 pub fn hold(date: Date, evidence: [Evidence]) -> Review {
@@ -145,20 +160,20 @@ pub fn hold(date: Date, evidence: [Evidence]) -> Review {
 pub fn assess(evidence: Evidence) -> Assessment {
   claim every at, candidate in evidence.candidates {
     if is_chosen(scores_of(evidence.candidates), at, evidence.rule.widen_below, 0) {
-      result.window == candidate.window and result.tally == candidate.tally
+      result.window == candidate.window
+        and result.tally == candidate.tally
+        and rules.is_graded(evidence.rule, score_in(candidate), result.grade)
     }
   }
 
-  claim (result.grade is :meets_target)
-    == rules.earns_badge(evidence.rule, result.tally.points, result.tally.count)
   claim every case: Case {
     if evidence.is_for(case) { case.is_assessed(result) }
   }
 
   rule = evidence.rule
-  chosen = evidence.candidates.find_where(candidate => candidate.tally.count >= rule.widen_below)
+  chosen = evidence.candidates.find_where(candidate => candidate.volume() >= rule.widen_below)
     else (evidence.candidates.size - 1)
-  Candidate { window, tally } = evidence.candidates[chosen]
+  Candidate { window, tally, .. } = evidence.candidates[chosen]
   proof hurting_is_listed(window, rule, evidence.events)
   prove every case: Case {
     if evidence.is_for(case) { within(window, case.judged()) == case.counted(window.months) }
@@ -171,7 +186,7 @@ pub fn assess(evidence: Evidence) -> Assessment {
     rule,
     window,
     tally,
-    grade: grade_for(tally, rule),
+    grade: grade_for(evidence.candidates[chosen], rule),
     hurting: evidence.events.filter(event => window.has(event.date) and hurts(event, rule)),
   }
 }
@@ -182,16 +197,15 @@ pub fn hurts(event: Event, rule: Rule) -> Bool {
   event.points() is some(points) and rule.badge.is_above(points)
 }
 
-fn grade_for(tally: Tally, rule: Rule) -> Grade {
-  claim rules.is_graded(rule, tally.points, tally.count, result)
+// Open events can't earn the badge yet, but they can give the review enough to impose probation.
+fn grade_for(candidate: Candidate, rule: Rule) -> Grade {
+  claim rules.is_graded(rule, score_in(candidate), result)
 
+  tally = candidate.tally
+  if candidate.volume() < rule.minimum { return :too_few }
+  if rule.probation is some(line) and not tally.meets(line) { return :below_probation }
   if tally.count < rule.minimum { return :too_few }
-  if tally.meets(rule.badge) { return :meets_target }
-  if rule.probation is some(line) and not tally.meets(line) {
-    :below_probation
-  } else {
-    :below_target
-  }
+  if tally.meets(rule.badge) { :meets_target } else { :below_target }
 }
 
 pub fn standing_for(grades: [Grade]) -> Standing {
@@ -210,6 +224,8 @@ proof fn window_is_covered(case: Case, months: calendar.Months, window: Window) 
   require case.has_window(months, window)
 
   claim within(window, case.judged()) == case.counted(months)
+  claim case.open_dates().count(day => window.first <= day and day <= window.last)
+    == case.score(months).open
 }
 
 proof fn events_add_up(window: Window, known: [Event]) {
@@ -220,6 +236,13 @@ proof fn events_add_up(window: Window, known: [Event]) {
     == known.sum(event => if window.has(event.date) { Int(event.points() else 0) } else { 0 })
 
   if known.size > 0 { events_add_up(window, known[..known.size - 1]) }
+}
+
+proof fn open_events_add_up(window: Window, known: [Event]) {
+  claim open_dates_of(known).count(day => window.first <= day and day <= window.last)
+    == known.count(event => window.has(event.date) and event.outcome is :open(_))
+
+  if known.size > 0 { open_events_add_up(window, known[..known.size - 1]) }
 }
 
 proof fn hurting_is_listed(window: Window, rule: Rule, known: [Event]) {

@@ -2,18 +2,20 @@
 // was entered, and must share no code with the modules that it judges.
 import time { Date }
 import ./calendar { Months, Window }
-import ./events { Event, Measure }
+import ./events { Measure }
 import ./outlook { Mistake, Need, Prospect }
 import ./policy { Policy, Rule }
+import ./recovery { Goal }
 import ./review { Assessment, Grade, Standing }
 import ./shop { Shop }
-import ./target { Target }
+import ./target
 import ./verdicts { Verdict }
 
 // One measure at one review, going by what had happened by the day `as_of`.
 pub spec data Case { shop: Shop, measure: Measure, rule: Rule, review: Date, as_of: Date }
 
-pub spec data Score { count: Int, points: Int }
+// What a window has: the events that are judged, their points, and the events that are still open.
+pub spec data Score { count: Int, points: Int, open: Int }
 
 pub spec fn rule_for(terms: Policy, measure: Measure) -> Rule? {
   match measure {
@@ -49,48 +51,61 @@ pub spec fn Case.counted(self, months: Months) -> [Verdict] {
   @judged().filter(verdict => @covers(months, verdict.date))
 }
 
-pub spec fn score_of(counted: [Verdict]) -> Score {
-  Score { count: counted.size, points: counted.sum(verdict => verdict.points) }
+pub spec fn Case.open_dates(self) -> [Date] {
+  verdicts.open_dates(@shop.records, @measure, @shop.policy.reply_days, @as_of)
+}
+
+pub spec fn Case.score(self, months: Months) -> Score {
+  Score {
+    count: @counted(months).size,
+    points: @counted(months).sum(verdict => verdict.points),
+    open: @open_dates().count(day => @covers(months, day)),
+  }
 }
 
 // The score in each of the rule's windows, from the shortest to the widest.
-pub spec fn Case.scores(self) -> [Score] {
-  @rule.window_months.map(months => score_of(@counted(months)))
-}
+pub spec fn Case.scores(self) -> [Score] { @rule.window_months.map(months => @score(months)) }
+
+// By the review, an open event will have been judged one way or the other.
+pub spec fn Score.volume(self) -> Int { @count + @open }
 
 // Whether a review would use the window at `at`, if every window had `extra` more events. It uses
 // the shortest one that has enough, or else the widest.
 pub spec fn is_chosen(scores: [Score], at: Int, enough: Int, extra: Int) -> Bool {
   0 <= at < scores.size
-    and (at == scores.size - 1 or scores[at].count + extra >= enough)
-    and every shorter in 0..at { scores[shorter].count + extra < enough }
+    and (at == scores.size - 1 or scores[at].volume() + extra >= enough)
+    and every shorter in 0..at { scores[shorter].volume() + extra < enough }
 }
 
-pub spec fn earns_badge(rule: Rule, points: Int, count: Int) -> Bool {
-  count >= rule.minimum and target.reaches(points, count, rule.badge)
+pub spec fn earns_badge(rule: Rule, score: Score) -> Bool {
+  score.count >= rule.minimum and target.reaches(score.points, score.count, rule.badge)
 }
 
 // Nobody is put on probation for having few orders, or for a score that's on the line.
-pub spec fn earns_probation(rule: Rule, points: Int, count: Int) -> Bool {
-  count >= rule.minimum and rule.probation is some(line) and not target.reaches(points, count, line)
+pub spec fn earns_probation(rule: Rule, score: Score) -> Bool {
+  score.volume() >= rule.minimum
+    and rule.probation is some(line)
+    and not target.reaches(score.points, score.count, line)
 }
 
-pub spec fn is_graded(rule: Rule, points: Int, count: Int, grade: Grade) -> Bool {
-  (grade is :too_few) == (count < rule.minimum)
-    and (grade is :meets_target) == earns_badge(rule, points, count)
-    and (grade is :below_probation) == earns_probation(rule, points, count)
+pub spec fn is_graded(rule: Rule, score: Score, grade: Grade) -> Bool {
+  (grade is :meets_target) == earns_badge(rule, score)
+    and (grade is :below_probation) == earns_probation(rule, score)
+    and (grade is :too_few) == (score.count < rule.minimum and not earns_probation(rule, score))
 }
 
 // Whether this has the right window, score and grade, and lists just the events that hurt.
 pub spec fn Case.is_assessed(self, found: Assessment) -> Bool {
   counted = @counted(found.window.months)
+  score = @score(found.window.months)
   is_right_length = any at, months in @rule.window_months {
     is_chosen(@scores(), at, @rule.widen_below, 0) and @has_window(months, found.window)
   }
 
   is_right_length
-    and score_of(counted) == Score { count: found.tally.count, points: found.tally.points }
-    and is_graded(@rule, found.tally.points, found.tally.count, found.grade)
+    and score.count == found.tally.count
+    and score.points == found.tally.points
+    and is_graded(@rule, score, found.grade)
     and (every event in found.hurting { event.outcome is not :open(_) })
     and events.verdicts_of(found.hurting)
       == counted.filter(verdict => not target.reaches(verdict.points, 1, @rule.badge))
@@ -124,31 +139,45 @@ pub spec fn judged_measures(terms: Policy) -> [Measure] {
   Measure.all.filter(measure => rule_for(terms, measure) is not none)
 }
 
-// Whether the review would find the target met, with `extra` more events that each earn `best`.
-// They're recent, so they're in every window.
-pub spec fn would_meet(scores: [Score], rule: Rule, goal: Target, best: Int, extra: Int) -> Bool {
-  any at, score in scores {
-    is_chosen(scores, at, rule.widen_below, extra) and suffices(score, rule, goal, best, extra)
-  }
-}
-
-pub spec fn suffices(score: Score, rule: Rule, goal: Target, best: Int, extra: Int) -> Bool {
-  score.count + extra >= rule.minimum
-    and target.reaches(score.points + extra * best, score.count + extra, goal)
+// Whether the review would use the window at `at` and find the goal met, with `good` more events in
+// it that each earn `best`. Its open events come first. The rest are new, which takes `can_add`.
+pub spec fn would_meet(
+  scores: [Score],
+  at: Int,
+  widen_below: Int,
+  goal: Goal,
+  best: Int,
+  can_add: Bool,
+  good: Int,
+) -> Bool {
+  score = scores.get(at) else return false
+  good >= 0
+    and (can_add or good <= score.open)
+    and is_chosen(scores, at, widen_below, max(good - score.open, 0))
+    and score.count + good >= goal.minimum
+    and target.reaches(score.points + good * best, score.count + good, goal.line)
 }
 
 pub spec fn Case.best(self) -> Int {
   if @measure is :ratings { 5 } else { 1 }
 }
 
-pub spec fn Case.is_met_with(self, goal: Target, extra: Int) -> Bool {
-  extra >= 0 and would_meet(@scores(), @rule, goal, @best(), extra)
+pub spec fn Case.is_met_in(self, at: Int, goal: Goal, can_add: Bool, good: Int) -> Bool {
+  would_meet(@scores(), at, @rule.widen_below, goal, @best(), can_add, good)
 }
 
-pub spec fn Case.takes_at_least(self, goal: Target, count: Int) -> Bool {
+pub spec fn Case.is_met_with(self, goal: Goal, can_add: Bool, good: Int) -> Bool {
+  any at in 0..@rule.window_months.size { @is_met_in(at, goal, can_add, good) }
+}
+
+pub spec fn Case.takes_at_least(self, goal: Goal, can_add: Bool, count: Int) -> Bool {
   every fewer: i128 {
-    if fewer < count { not @is_met_with(goal, fewer) }
+    if fewer < count { not @is_met_with(goal, can_add, fewer) }
   }
+}
+
+pub spec fn Case.is_never_met(self, goal: Goal, can_add: Bool) -> Bool {
+  every good: i128 { not @is_met_with(goal, can_add, good) }
 }
 
 // Whether these are the days of the window at `at`, which all count in the wider windows too.
@@ -166,41 +195,29 @@ pub spec fn Case.spans(self, at: Int, first: Date, last: Date) -> Bool {
 // Whether nothing that happens from now on can mature in time.
 pub spec fn Case.is_closed(self) -> Bool { time.days_between(@as_of, @review) <= @maturity_days() }
 
-pub spec fn Case.open_in(self, at: Int, open: [Event]) -> Int {
-  months = @rule.window_months.get(at) else return 0
-  open.count(event => @covers(months, event.date))
-}
-
-// Whether the shortest window has closed, with too few open events to meet the target.
-pub spec fn Case.is_stuck(self, goal: Target, open: [Event]) -> Bool {
-  @is_closed() and @takes_at_least(goal, @open_in(0, open) + 1)
-}
-
-pub spec fn Case.is_needed(self, goal: Target, open: [Event], need: Need) -> Bool {
+pub spec fn Case.is_needed(self, goal: Goal, need: Need) -> Bool {
+  can_add = not @is_closed()
   match need {
-    :out_of_reach => every extra: i128 { not @is_met_with(goal, extra) }
-    :too_late(count) =>
-      @is_met_with(goal, count) and @takes_at_least(goal, count) and @is_stuck(goal, open)
-    :good_orders(count, first, last) => @is_met_with(goal, count)
-      and if @is_stuck(goal, open) {
-        // Open messages in a wider window stand in for new ones, and it may take more of them.
-        any at in 1..@rule.window_months.size {
-          @spans(at, first, last) and count <= @open_in(at, open)
-        }
-      } else {
-        @takes_at_least(goal, count) and @spans(0, first, last)
+    :good_orders(count, first, last) => @takes_at_least(goal, can_add, count)
+      and any at in 0..@rule.window_months.size {
+        @spans(at, first, last) and @is_met_in(at, goal, can_add, count)
       }
+    :too_late(count) => @is_never_met(goal, can_add)
+      and @is_met_with(goal, true, count)
+      and @takes_at_least(goal, true, count)
+    :out_of_reach => @is_never_met(goal, true)
   }
 }
 
 // Whether there's a right number for each line that the measure misses, and for no other.
 pub spec fn Case.is_advised(self, prospect: Prospect) -> Bool {
-  Prospect { assessment, for_badge, to_avoid_probation, open, .. } = prospect
+  Prospect { assessment, for_badge, to_avoid_probation, .. } = prospect
+  badge = Goal { line: @rule.badge, minimum: @rule.minimum }
   (for_badge is none) == (assessment.grade is :meets_target)
     and (to_avoid_probation is none) == (assessment.grade is not :below_probation)
-    and (if for_badge is some(need) { @is_needed(@rule.badge, open, need) } else { true })
+    and (if for_badge is some(need) { @is_needed(badge, need) } else { true })
     and (if to_avoid_probation is some(need) {
-      @rule.probation is some(line) and @is_needed(line, open, need)
+      @rule.probation is some(line) and @is_needed(Goal { line, minimum: 0 }, need)
     } else {
       true
     })
