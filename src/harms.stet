@@ -4,7 +4,7 @@ import time { Date }
 import ./calendar { Months }
 import ./events { Event, Measure, Source, missed_every_date }
 import ./outlook { Outlook }
-import ./records { Order, Records }
+import ./records { Message, Order, Records }
 import ./review { Assessment }
 import ./rules { Case }
 import ./shop { Shop }
@@ -83,6 +83,102 @@ pub proof fn no_date_moves(
   claim if verdicts.on_order(:order(id), order, measure, reply_days, sooner) is some(before)
       and verdicts.on_order(:order(id), order, measure, reply_days, later) is some(after) {
     before.date == after.date
+  }
+}
+
+// A review that's been held never counted on anything that was still open.
+pub proof fn nothing_is_open_at_a_review(case: Case, months: Months) {
+  require case.as_of == case.review
+
+  claim case.score(months).open == 0
+
+  prove every day in case.open_dates() { not case.covers(months, day) }
+}
+
+// Unless something begins or is canceled first, the review finds the very volume that was forecast,
+// however my open orders and messages end. So it uses the window that I was shown.
+pub proof fn forecast_volume_is_real(case: Case, months: Months) {
+  spec entered = case.shop.records
+
+  require case.as_of <= case.review
+  require every entry in entered.orders.entry_list() { has_no_news(entry.value, case.as_of) }
+  require every entry in entered.inquiries.entry_list() { has_come(entry.value, case.as_of) }
+
+  claim Case { ..case, as_of: case.review }.counted(months).size == case.score(months).volume()
+
+  orders_stay(case, months, entered.orders.entry_list())
+  inquiries_stay(case, months, entered.inquiries.entry_list())
+  spec held = Case { ..case, as_of: case.review }
+  prove held.counted(months).size == judged_in(case, months, held.judged())
+  prove case.counted(months).size == judged_in(case, months, case.judged())
+  prove judged_in(case, months, held.judged())
+      == judged_in(case, months, case.judged()) + open_in(case, months, case.open_dates()) by {
+    cases case.measure
+  }
+}
+
+spec fn has_no_news(order: Order, today: Date) -> Bool {
+  order.placed <= today
+    and (order.canceled else today) <= today
+    and has_come(order.messages, today)
+    and every rating in order.ratings { rating.given <= today }
+}
+
+spec fn has_come(messages: [Message], today: Date) -> Bool {
+  every message in messages { message.received <= today }
+}
+
+spec fn judged_in(case: Case, months: Months, judged: [Verdict]) -> Int {
+  judged.count(verdict => case.covers(months, verdict.date))
+}
+
+spec fn open_in(case: Case, months: Months, open: [Date]) -> Int {
+  open.count(day => case.covers(months, day))
+}
+
+proof fn orders_stay(case: Case, months: Months, orders: [MapEntry<Text, Order>]) {
+  spec reply_days = Int(case.shop.policy.reply_days)
+
+  require case.as_of <= case.review, every entry in orders { has_no_news(entry.value, case.as_of) }
+
+  claim judged_in(case, months, verdicts.on_orders(orders, case.measure, reply_days, case.review))
+    == judged_in(case, months, verdicts.on_orders(orders, case.measure, reply_days, case.as_of))
+      + open_in(case, months, verdicts.open_orders(orders, case.measure, reply_days, case.as_of))
+
+  if orders.size > 0 {
+    orders_stay(case, months, orders[..orders.size - 1])
+    order_stays(case, months, :order(orders[orders.size - 1].key), orders[orders.size - 1].value)
+  }
+}
+
+proof fn order_stays(case: Case, months: Months, source: Source, order: Order) {
+  spec reply_days = Int(case.shop.policy.reply_days)
+  spec now = verdicts.on_order(source, order, case.measure, reply_days, case.as_of)
+  spec later = verdicts.on_order(source, order, case.measure, reply_days, case.review)
+  spec open = verdicts.open_order(order, case.measure, reply_days, case.as_of)
+
+  require case.as_of <= case.review, has_no_news(order, case.as_of)
+
+  claim Int(later is some(verdict) and case.covers(months, verdict.date))
+      == Int(now is some(verdict) and case.covers(months, verdict.date))
+        + Int(open is some(day) and case.covers(months, day)) by {
+    cases case.measure
+  }
+}
+
+proof fn inquiries_stay(case: Case, months: Months, inquiries: [MapEntry<Text, List<Message>>]) {
+  spec reply_days = Int(case.shop.policy.reply_days)
+
+  require case.as_of <= case.review, every entry in inquiries { has_come(entry.value, case.as_of) }
+
+  claim if case.measure is :replies {
+    judged_in(case, months, verdicts.on_inquiries(inquiries, reply_days, case.review))
+      == judged_in(case, months, verdicts.on_inquiries(inquiries, reply_days, case.as_of))
+        + open_in(case, months, verdicts.open_inquiries(inquiries, reply_days, case.as_of))
+  }
+
+  if inquiries.size > 0 {
+    inquiries_stay(case, months, inquiries[..inquiries.size - 1])
   }
 }
 
