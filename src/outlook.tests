@@ -51,6 +51,23 @@ test "mistakes are listed from the last review's window on, with the dates that 
   ]
 }
 
+test "an old mistake is listed while a wider window can still bring it back" {
+  terms = policy_of(Rule { ..usual_rule(), badge: fixtures.goal("97%"), window_months: [1, 6] })
+  orders = late(1, "2026-04-02") + on_time(10, "2026-05-05") + on_time(10, "2026-06-05")
+  entered = shop_of(orders, terms)
+
+  // June's review and July's leave it out, but a quiet July lets it cost the badge in August.
+  expect review.replay(entered, day("2026-08-01")).map(held => held.standing)
+    == [:badge, :badge, :no_badge]
+  expect prospect_on("2026-06-20", entered).mistakes.map(mistake => mistake.drop_outs[1].review)
+    == [day("2026-11-01")]
+}
+
+test "asking about a later review doesn't hide a mistake that the next one counts" {
+  view = Outlook.of(shop_of(late(1, "2026-05-10")), day("2026-05-20"), day("2026-12-01"))
+  expect view.forecast.prospects[0].mistakes.map(mistake => mistake.effect) == [:too_old]
+}
+
 test "when new ratings can't mature in time, a later review can be asked about" {
   ratings = Rule { badge: fixtures.goal("4.5"), window_months: [3], wait_days: 10 }
   entered = shop_of([rated(3, "2026-06-05")], Policy { reviews: [day("2026-06-01")], ratings })
