@@ -79,6 +79,14 @@ pub fn Outlook.of(shop: Shop, today: Date, not_before: Date? = none) -> Outlook 
     }
   }
 
+  // No mistake is left out while a coming review could count it.
+  claim if succeeds {
+    every prospect in result.forecast.prospects {
+      rules.case_of(shop, prospect.assessment, result.forecast.date, today)
+        .lists_all(prospect.mistakes)
+    }
+  }
+
   history = review.replay(shop, today)
   date = coming_review(shop.policy.reviews, today, not_before)
   Outlook { today, history, forecast: forecast_for(shop, date, history, today) }

@@ -246,3 +246,20 @@ pub spec fn Case.is_explained(self, window: Window, mistake: Mistake) -> Bool {
         )
     }
 }
+
+// Whether some coming review could count an event of this day, in any of the rule's windows.
+pub spec fn Case.may_yet_count(self, day: Date) -> Bool {
+  any coming: Date {
+    @as_of < coming
+      and calendar.is_review_day(@shop.policy.reviews, coming)
+      and any months in @rule.window_months { Case { ..self, review: coming }.covers(months, day) }
+  }
+}
+
+pub spec fn Case.lists_all(self, mistakes: [Mistake]) -> Bool {
+  every verdict in @judged() {
+    if not target.reaches(verdict.points, 1, @rule.badge) and @may_yet_count(verdict.date) {
+      any mistake in mistakes { events.verdict_of(mistake.event) == verdict }
+    }
+  }
+}
