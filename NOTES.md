@@ -37,6 +37,6 @@
   late" means that no answers would do, and its number is what new ones would have taken.
 - If two windows need the same number of good orders, I'm given the wider one's dates.
 - Scores are shown rounded down.
-- Mistakes that are too old for both the latest review and the forecast one aren't listed, though a
-  later, wider window could count them again.
+- I'm shown the mistakes behind my standing, and every one that a coming review could count, even if
+  only in a wider window.
 - A review, a window or a reply's deadline outside the years 0 to 9999 is an error.

@@ -123,6 +123,7 @@ Proved of what `Outlook.of` returns, for every shop, day and review:
   this review" is said just when no number of those would do, though new ones would have.
 - Each mistake that's listed is a real one. Its drop-out date for a window is the first coming review
   at which it's too old, and it stays too old for that window and any shorter one.
+- Every mistake that a coming review could count, in any window, is listed.
 
 It's also proved that a target such as `97.5%`, `4.85` or `2/3` is read as just that fraction, that
 it's accepted if it's well formed and both of its terms fit in an Int, and that the project's own code
@@ -134,7 +135,8 @@ has to be made in both places. [src/harms.stet](src/harms.stet) has what no rule
 
 Only tested:
 - That there's an outlook at all, and not an error about the calendar's ends.
-- That the list of open events is right, that no recent mistake is left out, and the order of both.
+- That the list of open events is right, that the mistakes behind today's standing are listed even
+  when they can't count again, the order of both lists, and the due and sent dates shown in them.
 - Reading the file, up to a target's text, and writing the report.
 
 Besides examples, the tests ask about random shops on random schedules, days and reviews. They compare

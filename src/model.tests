@@ -248,25 +248,30 @@ test "a mistake drops out on the stated date" (seed: u64, measure: Measure) {
   }
 }
 
-test "every recent mistake is listed, and drops out on its date, on any schedule" (seed: u64) {
+test "every mistake that can still count is listed, and drops out on its date" (seed: u64) {
   asked = random_question(seed)
   view = asked.ask()
   later = review.replay(asked.shop, day("2027-03-31")).filter(held => held.date > asked.today)
   for at, prospect in view.forecast.prospects {
     found = prospect.assessment
     latest = view.history.last().map(held => held.assessments[at].window) else found.window
+    widths = found.rule.window_months
+    wait = model_wait(asked.shop, found)
     expected = model_results(asked.shop, found.measure, asked.today)
       .filter(one => is_below([one], found.rule.badge))
-      .filter(one => one.date >= found.window.first or one.date >= latest.first)
+      .filter(
+        one => one.date >= latest.first or later.any(held => {
+          widths.any(months => plus(one.date, wait) >= months_before(held.date, months))
+        })
+      )
       .sorted_by(one => one.date)
     expect prospect.mistakes.map(mistake => mistake.event.source) == expected.map(one => one.source)
 
     for mistake in prospect.mistakes {
       expect (mistake.effect is :counted) == found.hurting.has(mistake.event)
       expect (mistake.effect is :not_mature) == (mistake.event.date > found.window.last)
-      expect mistake.drop_outs.map(drop_out => drop_out.months) == found.rule.window_months
+      expect mistake.drop_outs.map(drop_out => drop_out.months) == widths
       for drop_out in mistake.drop_outs {
-        wait = model_wait(asked.shop, found)
         gone = later.first_where(held => {
           plus(mistake.event.date, wait) < months_before(held.date, drop_out.months)
         })

@@ -6,6 +6,7 @@ import ./recovery { Goal }
 import ./review { Assessment, Evidence, Review, Standing }
 import ./rules { Case }
 import ./shop { Shop }
+import ./target
 
 // `history` has every review that has been held, so its last one gives today's standing.
 pub data Outlook { today: Date, history: List<Review>, forecast: Forecast }
@@ -140,6 +141,12 @@ fn forecast_for(shop: Shop, date: Date, history: [Review], today: Date) -> Forec
     }
   }
 
+  claim if succeeds {
+    every prospect in result.prospects {
+      rules.case_of(shop, prospect.assessment, date, today).lists_all(prospect.mistakes)
+    }
+  }
+
   gathered = review.gather(shop, date, today)
   prospects = gathered.map(evidence => prospect_for(shop, evidence, history, today))
   standing = review.standing_for(prospects.map(prospect => prospect.assessment.grade))
@@ -159,6 +166,11 @@ fn prospect_for(shop: Shop, evidence: Evidence, history: [Review], today: Date) 
     }
   }
 
+  claim every date: Date {
+    case = evidence.case(shop, date, today)
+    if succeeds and evidence.is_for(case) { case.lists_all(result.mistakes) }
+  }
+
   assessment = review.assess(evidence)
   rule = evidence.rule
   var for_badge: Need? = none, to_avoid_probation: Need? = none
@@ -170,13 +182,32 @@ fn prospect_for(shop: Shop, evidence: Evidence, history: [Review], today: Date) 
     to_avoid_probation = need(evidence, Goal { line, minimum: 0 }, today)
   }
 
-  last_window = latest_window(history, evidence.measure)
+  since = listed_since(shop, evidence, history, today)
   Prospect {
     assessment,
     for_badge,
     to_avoid_probation,
-    mistakes: list_mistakes(shop, evidence, assessment.window, last_window, today),
+    mistakes: list_mistakes(shop, evidence, assessment.window, since, today),
     open: oldest_first(evidence.events.filter(event => event.outcome is :open(_))),
+  }
+}
+
+// Returns the oldest day that was behind today's standing, or that a coming review could count.
+fn listed_since(shop: Shop, evidence: Evidence, history: [Review], today: Date) -> Date {
+  claim every date: Date {
+    every day: Date {
+      if succeeds and evidence.case(shop, date, today).may_yet_count(day) { result <= day }
+    }
+  }
+
+  Evidence { measure, rule, .. } = evidence
+  next = calendar.review_after(shop.policy.reviews, today)
+  widest = rule.window_months[rule.window_months.size - 1]
+  first = calendar.window_before(next, widest, shop.policy.maturity_days(measure, rule)).first
+  if latest_window(history, measure) is some(latest) and latest.first < first {
+    latest.first
+  } else {
+    first
   }
 }
 
@@ -210,12 +241,11 @@ fn need(evidence: Evidence, goal: Goal, today: Date) -> Need {
   :too_late(missed.count)
 }
 
-// Lists the mistakes that were behind today's standing, and all that have come since.
 fn list_mistakes(
   shop: Shop,
   evidence: Evidence,
   window: Window,
-  last_window: Window?,
+  since: Date,
   today: Date,
 ) -> List<Mistake> {
   claim every date: Date {
@@ -225,12 +255,16 @@ fn list_mistakes(
     }
   }
 
-  recent = evidence.events.filter(event => {
-    is_recent =
-      window.first <= event.date or (last_window is some(last) and last.first <= event.date)
-    is_recent and review.hurts(event, evidence.rule)
-  })
+  claim if succeeds {
+    every verdict in events.verdicts_of(evidence.events) {
+      if since <= verdict.date and not target.reaches(verdict.points, 1, evidence.rule.badge) {
+        any mistake in result { events.verdict_of(mistake.event) == verdict }
+      }
+    }
+  }
 
+  recent =
+    evidence.events.filter(event => since <= event.date and review.hurts(event, evidence.rule))
   maturity_days = shop.policy.maturity_days(evidence.measure, evidence.rule)
   oldest_first(recent).map(event => {
     drop_outs = evidence.rule.window_months.map(months => DropOut {
