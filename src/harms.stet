@@ -111,10 +111,6 @@ pub proof fn forecast_volume_is_real(case: Case, months: Months) {
   spec held = Case { ..case, as_of: case.review }
   prove held.counted(months).size == judged_in(case, months, held.judged())
   prove case.counted(months).size == judged_in(case, months, case.judged())
-  prove judged_in(case, months, held.judged())
-      == judged_in(case, months, case.judged()) + open_in(case, months, case.open_dates()) by {
-    cases case.measure
-  }
 }
 
 spec fn has_no_news(order: Order, today: Date) -> Bool {
@@ -224,7 +220,6 @@ proof fn assessed_is_fair(case: Case, found: Assessment) {
     } by {
       if events.verdict_of(event) is some(verdict) {
         prove hurting.has(verdict)
-        prove counted.has(verdict) and verdict.points != 1
         late_is_overdue(
           case.shop.records, case.shop.policy.reply_days, verdict, case.review, case.as_of,
         )

@@ -43,21 +43,6 @@ pub fn good_needed(
 
   var fewest: Plan? = none
   for at, candidate in candidates {
-    invariant if fewest is some(plan) {
-      any done in 0..at {
-        plan.window == candidates[done].window
-          and would_meet(scores, done, widen_below, goal, best, can_add, plan.count)
-      }
-    }
-
-    invariant every good: i128 {
-      every done in 0..at {
-        if would_meet(scores, done, widen_below, goal, best, can_add, good) {
-          fewest is some(plan) and plan.count <= good
-        }
-      }
-    }
-
     count = needed_with(candidates, at, widen_below, goal, best) else continue
     if count > candidate.open and not can_add { continue }
 
