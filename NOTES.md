@@ -11,6 +11,9 @@
 - **Should an extension that was agreed after a review change that review?** Here it does. The spec
   says "never as late before its agreed date", so an order's latest agreed date holds at every
   review. A marketplace that doesn't reopen its reviews may have been harsher than the replay.
+- **May two one-month windows overlap?** Here they can, with reviews at the month's end. February
+  28's looks back to January 28, so a parcel due on January 29 counts then and on January 31. The
+  alternative is to start each window on the day of the earlier review.
 - **Does any target need the time of day?** Everything here is in whole calendar days, so "reply
   within 24 hours" can only be entered as "the same day" or "by the end of the next day".
 - **Does one review affect the next?** Here it doesn't: there are no warnings, grace months or
@@ -29,6 +32,8 @@
 ## Other rules
 - A review or a forecast sees what happened up to and including its own day, and ignores records
   with later dates. A review that falls on today has been held.
+- The orders under my standing are shown as that review saw them. One that I've sent since then says
+  "not sent" there, and has its date in the forecast.
 - Of two ratings that an order was given on one day, the one that's listed last holds.
 - An "extension" to a date before `ship_by` changes nothing.
 - A monthly review on a day that a month lacks is held on that month's last day.

@@ -143,4 +143,4 @@ Besides examples, the tests ask about random shops on random schedules, days and
 the answers with a plain model and with the report, and replay later reviews to see each mistake drop
 out. They also take the advice, by finishing open events and entering new ones across the stated
 dates, and then hold the real review. A script runs ten years and 60,000 orders, which takes about a
-second.
+second, and another calls the library from a new project.
