@@ -114,11 +114,12 @@ Proved of what `Outlook.of` returns, for every shop, day and review:
   the badge, or probation, just when the grades say so.
 - An order counts at most once in each score. A parcel is held against the shop only once every
   agreed date has gone by without its leaving.
-- Unless an order, a message, a rating or a cancellation comes first, the review will find just as
-  many events in each window as the forecast allowed for, however the open ones end.
-- The stated number of good orders meets the target in that review's real windows, and no smaller
-  number does, even where they'd shorten the window. The stated dates are exactly those of the window
-  that the review would then use. If there's no number, none would do.
+- Unless an order, an extension, a message, a rating or a cancellation comes first, the review will
+  find just as many events in each window as the forecast allowed for, however the open ones end.
+- With the open ones first and no new mistakes, the stated number of good orders meets the target in
+  that review's real windows, and no smaller number does, even where they'd shorten the window. The
+  stated dates are exactly those of the window that the review would then use. If it says that no
+  number would do, none would.
 - Once the windows have closed, the number asks only for messages that are still open. "Too late for
   this review" is said just when no number of those would do, though new ones would have.
 - Each mistake that's listed is a real one. Its drop-out date for a window is the first coming review
