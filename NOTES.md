@@ -1,23 +1,7 @@
 # Notes
 
 ## Open questions
-- **Should the number allow for open orders that go wrong?** Here it assumes no new mistakes. With one
-  late reply, three open messages and a 50% target, I'm told "1 more". If I answer one and ignore the
-  other two, I miss the target. The alternative is to count every open event as late until it's done,
-  which would say 2, and would show most shops with open orders as falling short.
-- **Should the number still hold if more new orders come?** Here it's the smallest, as the spec says.
-  In a widened window 1 more may do, while 3 more shorten the window and then it takes 13. The report
-  doesn't warn of that. The alternative is a second number, from which on every count is safe.
-- **Should an extension that was agreed after a review change that review?** Here it does. The spec
-  says "never as late before its agreed date", so an order's latest agreed date holds at every
-  review. A marketplace that doesn't reopen its reviews may have been harsher than the replay.
-- **May two one-month windows overlap?** Here they can, with reviews at the month's end. February
-  28's looks back to January 28, so a parcel due on January 29 counts then and on January 31. The
-  alternative is to start each window on the day of the earlier review.
-- **Does any target need the time of day?** Everything here is in whole calendar days, so "reply
-  within 24 hours" can only be entered as "the same day" or "by the end of the next day".
-- **Does one review affect the next?** Here it doesn't: there are no warnings, grace months or
-  minimum terms of probation.
+None.
 
 ## Rules that must always hold
 1. An order counts at most once in each measure.
@@ -28,12 +12,24 @@
 5. A review counts just the events that are mature and inside its window, and the window is widened
    only when I have too few of them.
 6. A mistake never counts again once the date by which I was told it would be gone has come.
+7. If I'm on target or reach the number needed, and I finish my open events well, further good ones
+   in the shortest window never cost me the target without a warning. Nor do they ever bring an
+   unannounced probation.
+8. Every warning is true: its first number really fails, and every number from its last one on is
+   really safe.
 
 ## Other rules
+- The number needed is the smallest, and assumes no new mistakes.
+- An order's latest agreed date holds at every review, even one that was held before it was agreed.
+- A window is counted back from its own review, so two may overlap.
+- Time is in whole days, and one review doesn't affect the next.
+- A measure has at most one warning for the probation line, and then one for the target. They come
+  after the numbers needed and before the mistakes, and there are none once the windows have closed.
 - A review or a forecast sees what happened up to and including its own day, and ignores records
   with later dates. A review that falls on today has been held.
-- The orders under my standing are shown as that review saw them. One that I've sent since then says
-  "not sent" there, and has its date in the forecast.
+- The orders under my standing are shown as that review saw them. An order or an answer that
+  hadn't gone by then says "not sent by that review" there, whether or not I've sent it since. The
+  forecast has its date, or else says "not sent".
 - Of two ratings that an order was given on one day, the one that's listed last holds.
 - An "extension" to a date before `ship_by` changes nothing.
 - A monthly review on a day that a month lacks is held on that month's last day.
