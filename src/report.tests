@@ -40,6 +40,19 @@ test "a shop with no orders and no reviews" {
   expect text.contains("none, too few to judge (target 90%, probation below 75%, minimum 4)")
 }
 
+test "my standing names a measure that has too few events to judge" {
+  expect report_on("2026-06-20", shop_of(on_time(1, "2026-05-10"))).starts_with(
+    "Standing on 2026-06-20: no badge, by the review of 2026-06-01\n  Dispatch: too few to judge\n\n"
+  )
+}
+
+test "a * has its footnote, whether it's only in the forecast or only in the history" {
+  (may, june) = each((10, 1), (1, 10))
+  text = report_on("2026-06-20", shop_of(on_time(may, "2026-05-10") + on_time(june, "2026-06-10")))
+  expect text.count("%)*\n") == 1
+  expect text.contains("\n* The window was widened for low volume.\n")
+}
+
 test "a near miss isn't rounded up to the target" {
   orders = on_time(1808, "2026-05-10") + late(201, "2026-05-10")
   expect report_on("2026-05-20", shop_of(orders)).contains("1808/2009 (89.9%), below target")
