@@ -66,7 +66,9 @@ fn current_standing(view: Outlook) -> Text {
   for assessment in latest.assessments {
     if assessment.grade is :meets_target { continue }
     text.add("  {title(assessment.measure)}: {grade_text(assessment.grade)}\n")
-    for event in assessment.hurting { text.add("    {event_text(event)}\n") }
+    for event in assessment.hurting {
+      text.add("    {event_text(event, unsent: "not sent by that review")}\n")
+    }
   }
 
   text
@@ -171,12 +173,12 @@ fn drop_out_text(mistake: Mistake) -> Text {
   text
 }
 
-fn event_text(event: Event) -> Text {
+fn event_text(event: Event, unsent: Str = "not sent") -> Text {
   detail = match event.outcome {
     :open(due) => "due {due}"
     :on_time => "on time"
     :late(due, some(done)) => "due {due}, sent {done}"
-    :late(due, none) => "due {due}, not sent"
+    :late(due, none) => "due {due}, {unsent}"
     :rated(stars) => "{stars.with_noun("star")}, first rated {event.date}"
   }
 

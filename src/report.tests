@@ -1,5 +1,7 @@
 import time { Date }
-import ./fixtures { day, goal, late, on_time, policy_of, rated, shop_of, unshipped, usual_rule }
+import ./fixtures {
+  day, goal, late, on_time, policy_of, rated, shipped, shop_of, unshipped, usual_rule,
+}
 import ./policy { Policy, Rule }
 import ./records { Message }
 import ./samples
@@ -12,8 +14,8 @@ test "a shop on probation" {
   expect report_on("2026-06-20", entered) == """
     Standing on 2026-06-20: probation, by the review of 2026-06-01
       Dispatch: below the probation line
-        order 0, due 2026-05-10, not sent
-        order 1, due 2026-05-10, not sent
+        order 0, due 2026-05-10, not sent by that review
+        order 1, due 2026-05-10, not sent by that review
 
     Review             Standing   Dispatch
     2026-06-01         probation  3/5 (60.0%)*
@@ -44,6 +46,21 @@ test "my standing names a measure that has too few events to judge" {
   expect report_on("2026-06-20", shop_of(on_time(1, "2026-05-10"))).starts_with(
     "Standing on 2026-06-20: no badge, by the review of 2026-06-01\n  Dispatch: too few to judge\n\n"
   )
+}
+
+test "only my standing says \"by that review\", of parcels and of answers" {
+  rule = Rule { badge: goal("90%"), window_months: [3] }
+  orders = [shipped("2026-05-10", "2026-05-12"), shipped("2026-05-30", "2026-06-03")]
+  var entered = shop_of(orders, Policy { ..policy_of(rule), replies: rule })
+  entered.records.inquiries["not sent"] = [Message { received: day("2026-05-04") }]
+  expect report_on("2026-06-20", entered).lines().filter(line => line.contains(" sent")) == [
+    "    order 0, due 2026-05-10, sent 2026-05-12",
+    "    order 1, due 2026-05-30, not sent by that review",
+    "    inquiry not sent, due 2026-05-05, not sent by that review",
+    "  Hurting: order 0, due 2026-05-10, sent 2026-05-12",
+    "  Hurting: order 1, due 2026-05-30, sent 2026-06-03",
+    "  Hurting: inquiry not sent, due 2026-05-05, not sent",
+  ]
 }
 
 test "a * has its footnote, whether it's only in the forecast or only in the history" {
