@@ -9,6 +9,7 @@ import ./src/records
 import ./src/review
 import ./src/shop
 import ./src/target
+import ./src/warnings
 
 // What the seller enters. Read it by `Shop.from_json`, or build it from its parts.
 pub type Shop = shop.Shop
@@ -36,6 +37,7 @@ pub type Outcome = events.Outcome
 pub type Forecast = outlook.Forecast
 pub type Prospect = outlook.Prospect
 pub type Need = outlook.Need
+pub type Warning = warnings.Warning
 pub type Mistake = outlook.Mistake
 pub type Effect = outlook.Effect
 pub type DropOut = outlook.DropOut

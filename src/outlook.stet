@@ -7,6 +7,7 @@ import ./review { Assessment, Evidence, Review, Standing }
 import ./rules { Case }
 import ./shop { Shop }
 import ./target
+import ./warnings { Warning, warning_for }
 
 // `history` has every review that has been held, so its last one gives today's standing.
 pub data Outlook { today: Date, history: List<Review>, forecast: Forecast }
@@ -17,8 +18,10 @@ pub data Forecast { date: Date, standing: Standing, prospects: List<Prospect> }
 // One measure's part of a forecast. Its lists go from the oldest event to the newest.
 pub data Prospect {
   assessment: Assessment,
-  for_badge: Need?,           // This is none if the target is met already.
-  to_avoid_probation: Need?,  // This is none unless the measure would put the shop on probation.
+  for_badge: Need?,             // This is none if the target is met already.
+  to_avoid_probation: Need?,    // This is none unless the measure would put the shop on probation.
+  probation_warning: Warning?,  // This is none unless more good orders could bring probation.
+  badge_warning: Warning?,      // This is none unless more good orders could cost the target.
   mistakes: List<Mistake>,
   open: List<Event>,
 }
@@ -182,11 +185,14 @@ fn prospect_for(shop: Shop, evidence: Evidence, history: [Review], today: Date) 
     to_avoid_probation = need(evidence, Goal { line, minimum: 0 }, today)
   }
 
+  can_add = evidence.can_add(today)
   since = listed_since(shop, evidence, history, today)
   Prospect {
     assessment,
     for_badge,
     to_avoid_probation,
+    probation_warning: if can_add { warning_for(evidence, :probation) } else { none },
+    badge_warning: if can_add { warning_for(evidence, :badge) } else { none },
     mistakes: list_mistakes(shop, evidence, assessment.window, since, today),
     open: oldest_first(evidence.events.filter(event => event.outcome is :open(_))),
   }
@@ -231,7 +237,7 @@ fn need(evidence: Evidence, goal: Goal, today: Date) -> Need {
 
   // Once the windows have closed, only messages that came in time and are still open can help.
   Evidence { candidates, rule, measure, .. } = evidence
-  can_add = today <= candidates[0].window.last
+  can_add = evidence.can_add(today)
   if recovery.good_needed(candidates, rule.widen_below, goal, measure.best, can_add) is some(plan) {
     return :good_orders(plan.count, plan.window.first, plan.window.last)
   }

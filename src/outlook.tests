@@ -79,6 +79,24 @@ test "when new ratings can't mature in time, a later review can be asked about" 
   expect later.forecast.prospects[0].for_badge is some(:good_orders(3, _, _))
 }
 
+test "there are warnings until the windows close" {
+  ratings = Rule {
+    badge: fixtures.goal("4.5"),
+    probation: fixtures.goal("4.5"),
+    window_months: [1, 3],
+    widen_below: 2,
+    wait_days: 10,
+  }
+
+  orders = List.filled(3, rated(5, "2026-05-01")) + [rated(3, "2026-06-20")]
+  entered = shop_of(orders, Policy { reviews: [day("2026-07-01")], ratings })
+  last_day = prospect_on("2026-06-20", entered)
+  expect last_day.badge_warning?.count == 1 and last_day.probation_warning?.count == 1
+
+  closed = prospect_on("2026-06-21", entered)
+  expect closed.badge_warning is none and closed.probation_warning is none
+}
+
 test "a message that's still open can help after the window has closed" {
   replies = Rule { badge: fixtures.goal("50%"), window_months: [1] }
   var entered = shop_of([], Policy { reviews: [day("2026-07-01")], replies })

@@ -85,7 +85,7 @@ fn needed_with(
 }
 
 // Returns the fewest good orders that lift this tally's average to the target.
-fn shortfall(tally: Tally, goal: Target, best: Points) -> i128? {
+pub fn shortfall(tally: Tally, goal: Target, best: Points) -> i128? {
   require not goal.is_above(best)
 
   claim if result is some(needed) { needed >= 0 }

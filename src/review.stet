@@ -35,6 +35,15 @@ pub data Evidence { measure: Measure, rule: Rule, events: List<Event>, candidate
     candidates.size == rule.window_months.size,
     not rule.badge.is_above(measure.best)
 
+// Returns the position of the window that the review would use, if each had `extra` more events.
+pub fn Evidence.chosen_with(self, extra: i128) -> Size {
+  @candidates.find_where(candidate => extra >= @rule.widen_below - candidate.volume())
+    else (@candidates.size - 1)
+}
+
+// Whether a new event can still mature in time. The windows all close on the same day.
+pub fn Evidence.can_add(self, today: Date) -> Bool { today <= @candidates[0].window.last }
+
 pub spec fn score_in(candidate: Candidate) -> Score {
   Score { count: candidate.tally.count, points: candidate.tally.points, open: candidate.open }
 }
@@ -171,8 +180,7 @@ pub fn assess(evidence: Evidence) -> Assessment {
   }
 
   rule = evidence.rule
-  chosen = evidence.candidates.find_where(candidate => candidate.volume() >= rule.widen_below)
-    else (evidence.candidates.size - 1)
+  chosen = evidence.chosen_with(0)
   Candidate { window, tally, .. } = evidence.candidates[chosen]
   proof hurting_is_listed(window, rule, evidence.events)
   prove every case: Case {
