@@ -4,6 +4,8 @@ import unicode
 import ./events { Event, Measure, Source }
 import ./outlook { Effect, Mistake, Need, Outlook, Prospect }
 import ./review { Assessment, Grade, Standing }
+import ./target { Tally }
+import ./warnings { Stake, Warning }
 
 table title(measure: Measure) -> Str {
   :dispatch => "Dispatch"
@@ -94,7 +96,8 @@ fn history_table(view: Outlook) -> Text {
 fn history_row(label: Str, standing: Standing, assessments: [Assessment]) -> List<Text> {
   var cells: List<Text> = [label, standing_text(standing)]
   for assessment in assessments {
-    cells.push(score_text(assessment) + if is_widened(assessment) { "*" } else { "" })
+    mark = if is_widened(assessment) { "*" } else { "" }
+    cells.push(score_text(assessment.tally, assessment.measure) + mark)
   }
 
   cells
@@ -105,13 +108,12 @@ fn is_widened(assessment: Assessment) -> Bool {
 }
 
 // Scores are rounded down, so that a near miss never looks like the target.
-fn score_text(assessment: Assessment) -> Text {
-  count = assessment.tally.count
+fn score_text(tally: Tally, measure: Measure) -> Text {
+  count = tally.count
   if count == 0 { return "none" }
-  thousandths = i128(assessment.tally.points) * 1000 / count
-  match assessment.measure {
-    :dispatch | :replies =>
-      "{assessment.tally.points}/{count} ({thousandths / 10}.{thousandths % 10}%)"
+  thousandths = i128(tally.points) * 1000 / count
+  match measure {
+    :dispatch | :replies => "{tally.points}/{count} ({thousandths / 10}.{thousandths % 10}%)"
     :ratings => "{thousandths / 1000}.{thousandths / 100 % 10}{thousandths / 10 % 10} from {count}"
   }
 }
@@ -125,6 +127,14 @@ fn prospect_lines(prospect: Prospect) -> List<Text> {
 
   if prospect.for_badge is some(need) {
     lines.push("To meet the target: {need_text(need, assessment.measure)}")
+  }
+
+  if prospect.probation_warning is some(warning) {
+    lines.push("Take care: {warning_text(warning, :probation, assessment.measure)}")
+  }
+
+  if prospect.badge_warning is some(warning) {
+    lines.push("Take care: {warning_text(warning, :badge, assessment.measure)}")
   }
 
   for mistake in prospect.mistakes {
@@ -148,7 +158,8 @@ fn score_line(assessment: Assessment) -> Text {
   var terms = "target {rule.badge}"
   if rule.probation is some(line) { terms.add(", probation below {line}") }
   if assessment.grade is :too_few { terms.add(", minimum {rule.minimum}") }
-  "So far: {score_text(assessment)}, {grade_text(assessment.grade)} ({terms})"
+  score = score_text(assessment.tally, assessment.measure)
+  "So far: {score}, {grade_text(assessment.grade)} ({terms})"
 }
 
 fn need_text(need: Need, measure: Measure) -> Text {
@@ -160,8 +171,27 @@ fn need_text(need: Need, measure: Measure) -> Text {
   }
 }
 
-fn more_good(count: i128, measure: Measure) -> Text {
-  "{count} more {good_one(measure)}" + if count == 1 { "" } else { "s" }
+fn more_good(count: i128, measure: Measure) -> Text { "{count} more {good_ones(count, measure)}" }
+
+fn good_ones(count: i128, measure: Measure) -> Text {
+  good_one(measure) + if count == 1 { "" } else { "s" }
+}
+
+fn warning_text(warning: Warning, stake: Stake, measure: Measure) -> Text {
+  (grade, verb) = match stake {
+    :probation => (Grade.below_probation, "avoid")
+    :badge => (Grade.below_target, "meet")
+  }
+
+  var cause = "{warning.count} new {good_ones(warning.count, measure)}"
+  if warning.open > 0 { cause.add(", besides {warning.open} still open,") }
+  score = "{score_text(warning.tally, measure)} over {warning.window.months.with_noun("month")}"
+  way_out = match warning.safe_from {
+    some(count) => "{count} or more would {verb} it"
+    none => "no larger number would avoid it"
+  }
+
+  "{cause} would give {score}, {grade_text(grade)}; {way_out}"
 }
 
 fn drop_out_text(mistake: Mistake) -> Text {

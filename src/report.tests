@@ -132,6 +132,16 @@ fn expect_need(section: Str, label: Str, need: Need?) {
   }
 }
 
+fn expect_warning(section: Str, missed: Str, warning: Warning?) {
+  line = section.lines().first_where(line => line.contains(", {missed}; "))
+  expect (line is none) == (warning is none)
+  text = line else return
+  Warning { count, open, safe_from, .. } = warning else return
+  expect text.starts_with("  Take care: {count} new ")
+  expect text.contains(", besides {open} still open, ") == (open > 0)
+  expect text.contains(safe_from.map(from => "; {from} or more ") else "; no larger number ")
+}
+
 test "every standing, number and drop-out date reaches its place in the report" (seed: u64) {
   view = samples.random_question(seed).ask()
   sections = render(view).split_text("\n\n").list()
@@ -154,6 +164,8 @@ test "every standing, number and drop-out date reaches its place in the report" 
     )
     expect_need(section, "To meet the target", prospect.for_badge)
     expect_need(section, "To avoid probation", prospect.to_avoid_probation)
+    expect_warning(section, "below the probation line", prospect.probation_warning)
+    expect_warning(section, "below target", prospect.badge_warning)
 
     drop_outs = section.lines().filter(line => line.starts_with("    Drops out on "))
     expect drop_outs.size == prospect.mistakes.size
