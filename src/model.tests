@@ -1,13 +1,16 @@
 // Tries the whole library on random shops: against a plain model, and by taking its advice.
+import random
 import time { Date }
 import ./events { Measure, Source }
 import ./fixtures { day, good_order }
 import ./outlook { Need, Outlook }
+import ./policy { Rule }
 import ./records { Message, Order, Rating }
 import ./review { Assessment, Grade, Standing }
-import ./samples { plus, random_question, random_shop }
+import ./samples { Question, plus, random_question, random_shop, risky_question }
 import ./shop { Shop }
 import ./target
+import ./warnings { Stake, Warning }
 
 // By this day, nothing in a random shop is open, and there's time to mend things for July's review.
 const settled = day("2026-06-22")
@@ -233,6 +236,63 @@ test "the stated number of good orders is the first that works" (seed: u64, meas
   expect orders_stated(prospect.for_badge) == orders_it_took(entered, measure, [:meets_target])
   expect orders_stated(prospect.to_avoid_probation)
     == orders_it_took(entered, measure, [:meets_target, :below_target, :too_few])
+}
+
+// What a review would find in one window, once its open events have ended well.
+data Trial { months: Int, open: Int, count: Int, points: Int }
+
+// Returns what the forecast review would find with 0, 1, 2 and so on new good events. Nothing
+// changes after 500 in a random shop.
+fn model_trials(asked: Question, date: Date, found: Assessment) -> List<Trial> {
+  best = if found.measure is :ratings { 5 } else { 1 }
+  judged = model_results(asked.shop, found.measure, asked.today)
+  still_open = model_open(asked.shop, found.measure, asked.today)
+  windows = found.rule.window_months.map(months => {
+    counted = judged.filter(one => model_covers(asked.shop, found, date, months, one.date))
+    open = still_open.count(((_, dated)) => model_covers(asked.shop, found, date, months, dated))
+    points = counted.sum(one => one.points) + open * best
+    Trial { months, open, count: counted.size + open, points }
+  })
+
+  List.filled_by(500, new => {
+    used = windows.first_where(window => window.count + new >= found.rule.widen_below)
+      else windows[windows.size - 1]
+    Trial { ..used, count: used.count + new, points: used.points + new * best }
+  })
+}
+
+fn Trial.is_safe(self, rule: Rule, stake: Stake) -> Bool {
+  line = (if stake is :badge { rule.badge } else { rule.probation }) else return true
+  is_under = @points * line.denominator < line.numerator * @count
+  if @count < rule.minimum { stake is :probation } else { not is_under }
+}
+
+fn check_warning(stated: Warning?, trials: [Trial], rule: Rule, stake: Stake) {
+  safe = trials.map(trial => trial.is_safe(rule, stake))
+  first_safe = safe.find(true) else safe.size
+  dip = safe[first_safe..].find(false)
+  expect stated?.count == dip.map(after => first_safe + after)
+
+  Warning { count, window, open, tally, safe_from } = stated else return
+  expect Trial { months: window.months, open, count: tally.count, points: tally.points }
+    == trials[count]
+  last_unsafe = safe.find_last_where(is_safe => not is_safe) else count
+  expect safe_from == if last_unsafe == safe.size - 1 { none } else { i128(last_unsafe + 1) }
+}
+
+test "the warnings are those that trying each number in turn would give" (seed: u64) {
+  var rng = random.new(seed)
+  for _ in 0..20 {
+    asked = risky_question(u64(rng.below(1 << 48)))
+    coming = asked.ask().forecast
+    for prospect in coming.prospects {
+      found = prospect.assessment
+      is_closed = plus(asked.today, model_wait(asked.shop, found)) >= coming.date
+      trials = if is_closed { [] } else { model_trials(asked, coming.date, found) }
+      check_warning(prospect.probation_warning, trials, found.rule, :probation)
+      check_warning(prospect.badge_warning, trials, found.rule, :badge)
+    }
+  }
 }
 
 test "a mistake drops out on the stated date" (seed: u64, measure: Measure) {

@@ -143,7 +143,7 @@ fn expect_warning(section: Str, missed: Str, warning: Warning?) {
 }
 
 test "every standing, number and drop-out date reaches its place in the report" (seed: u64) {
-  view = samples.random_question(seed).ask()
+  view = each(samples.random_question(seed), samples.risky_question(seed)).ask()
   sections = render(view).split_text("\n\n").list()
   expect sections.size == 2 + view.forecast.prospects.size
   if view.history.last() is some(latest) {

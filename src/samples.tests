@@ -138,3 +138,28 @@ pub fn random_question(seed: u64) -> Question {
   if rng.below(3) == 0 { add_rush(edit rng, edit entered, today) }
   Question { shop: entered, today, not_before }
 }
+
+fn raise_the_stakes(edit rng: random.Rng, rule: Rule) -> Rule {
+  minimum = 1 + rng.below(12)
+  Rule {
+    ..rule,
+    probation: if rng.below(3) == 0 { rule.badge } else { rule.probation },
+    widen_below: minimum + rng.below(25),
+    minimum,
+  }
+}
+
+// Makes warnings common, by good months that a shorter window would drop and by stricter rules.
+pub fn risky_question(seed: u64) -> Question {
+  var asked = random_question(seed), rng = random.new(seed ^ 1)
+  edit terms = asked.shop.policy
+  terms.dispatch = terms.dispatch.map(rule => raise_the_stakes(edit rng, rule))
+  terms.replies = terms.replies.map(rule => raise_the_stakes(edit rng, rule))
+  terms.ratings = terms.ratings.map(rule => raise_the_stakes(edit rng, rule))
+  for at in 0..rng.below(40) {
+    date = plus(asked.today, -20 - rng.below(70))
+    asked.shop.records.orders["good spell {at}"] = fixtures.good_order(date)
+  }
+
+  asked
+}
