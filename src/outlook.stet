@@ -7,7 +7,7 @@ import ./review { Assessment, Evidence, Review, Standing }
 import ./rules { Case }
 import ./shop { Shop }
 import ./target
-import ./warnings { Warning, warning_for }
+import ./warnings { Stake, Warning, warning_for }
 
 // `history` has every review that has been held, so its last one gives today's standing.
 pub data Outlook { today: Date, history: List<Review>, forecast: Forecast }
@@ -75,6 +75,13 @@ pub fn Outlook.of(shop: Shop, today: Date, not_before: Date? = none) -> Outlook 
     }
   }
 
+  // There's a warning just where a safe number of new good orders is followed by an unsafe one.
+  claim if succeeds {
+    every prospect in result.forecast.prospects {
+      rules.case_of(shop, prospect.assessment, result.forecast.date, today).has_warnings(prospect)
+    }
+  }
+
   // Each mistake that's listed is a real one, and drops out when it's said to.
   claim if succeeds {
     every prospect in result.forecast.prospects {
@@ -139,6 +146,12 @@ fn forecast_for(shop: Shop, date: Date, history: [Review], today: Date) -> Forec
 
   claim if succeeds {
     every prospect in result.prospects {
+      rules.case_of(shop, prospect.assessment, date, today).has_warnings(prospect)
+    }
+  }
+
+  claim if succeeds {
+    every prospect in result.prospects {
       case = rules.case_of(shop, prospect.assessment, date, today)
       every mistake in prospect.mistakes { case.is_explained(prospect.assessment.window, mistake) }
     }
@@ -160,6 +173,10 @@ fn prospect_for(shop: Shop, evidence: Evidence, history: [Review], today: Date) 
   claim if succeeds { result.assessment == review.assess(evidence) }
   claim every case: Case {
     if succeeds and evidence.is_for(case) and case.as_of == today { case.is_advised(result) }
+  }
+
+  claim every case: Case {
+    if succeeds and evidence.is_for(case) and case.as_of == today { case.has_warnings(result) }
   }
 
   claim every date: Date {
@@ -185,14 +202,13 @@ fn prospect_for(shop: Shop, evidence: Evidence, history: [Review], today: Date) 
     to_avoid_probation = need(evidence, Goal { line, minimum: 0 }, today)
   }
 
-  can_add = evidence.can_add(today)
   since = listed_since(shop, evidence, history, today)
   Prospect {
     assessment,
     for_badge,
     to_avoid_probation,
-    probation_warning: if can_add { warning_for(evidence, :probation) } else { none },
-    badge_warning: if can_add { warning_for(evidence, :badge) } else { none },
+    probation_warning: warning(evidence, :probation, today),
+    badge_warning: warning(evidence, :badge, today),
     mistakes: list_mistakes(shop, evidence, assessment.window, since, today),
     open: oldest_first(evidence.events.filter(event => event.outcome is :open(_))),
   }
@@ -245,6 +261,20 @@ fn need(evidence: Evidence, goal: Goal, today: Date) -> Need {
   missed = recovery.good_needed(candidates, rule.widen_below, goal, measure.best, true)
     else return :out_of_reach
   :too_late(missed.count)
+}
+
+fn warning(evidence: Evidence, stake: Stake, today: Date) -> Warning? {
+  claim every case: Case {
+    if evidence.is_for(case) and case.as_of == today { case.is_warned(stake, result) }
+  }
+
+  prove every case: Case {
+    if evidence.is_for(case) { warnings.is_nested(case.risk(stake)) }
+  } by {
+    warnings.windows_are_nested(case, stake)
+  }
+
+  if evidence.can_add(today) { warning_for(evidence, stake) } else { none }
 }
 
 fn list_mistakes(

@@ -25,6 +25,7 @@ pub data Assessment {
 
 // A window that a review could use, what it would count there, and how many more events are open.
 pub data Candidate { window: Window, tally: Tally, open: Size }
+  where tally.points <= 5 * tally.count
 
 // The review will count the open events too, however they end.
 pub fn Candidate.volume(self) -> Int { @tally.count + @open }
@@ -37,6 +38,10 @@ pub data Evidence { measure: Measure, rule: Rule, events: List<Event>, candidate
 
 // Returns the position of the window that the review would use, if each had `extra` more events.
 pub fn Evidence.chosen_with(self, extra: i128) -> Size {
+  claim every at: Int {
+    is_chosen(scores_of(@candidates), at, @rule.widen_below, extra) == (at == result)
+  }
+
   @candidates.find_where(candidate => extra >= @rule.widen_below - candidate.volume())
     else (@candidates.size - 1)
 }

@@ -10,6 +10,7 @@ import ./review { Assessment, Grade, Standing }
 import ./shop { Shop }
 import ./target
 import ./verdicts { Verdict }
+import ./warnings { Stake, Warning }
 
 // One measure at one review, going by what had happened by the day `as_of`.
 pub spec data Case { shop: Shop, measure: Measure, rule: Rule, review: Date, as_of: Date }
@@ -221,6 +222,87 @@ pub spec fn Case.is_advised(self, prospect: Prospect) -> Bool {
     } else {
       true
     })
+}
+
+// What a window would have once its open events had ended well, and `new` good ones had come.
+pub spec fn Score.improved(self, best: Int, new: Int) -> Score {
+  Score { count: @volume() + new, points: @points + (@open + new) * best, open: 0 }
+}
+
+// One line of a rule, and the windows' scores that new good events would be added to.
+pub spec data Risk { scores: List<Score>, rule: Rule, best: Int, stake: Stake }
+
+pub spec fn Risk.is_safe_in(self, at: Int, new: Int) -> Bool {
+  so_far = @scores.get(at) else return false
+  score = so_far.improved(@best, new)
+  match @stake {
+    :probation => not earns_probation(@rule, score)
+    :badge => earns_badge(@rule, score)
+  }
+}
+
+pub spec fn Risk.is_safe(self, new: Int) -> Bool {
+  any at in 0..@scores.size {
+    is_chosen(@scores, at, @rule.widen_below, new) and @is_safe_in(at, new)
+  }
+}
+
+// Whether no unsafe number below `end` follows a safe one.
+pub spec fn Risk.is_steady_below(self, end: Int) -> Bool {
+  every larger in 0..end {
+    every smaller in 0..larger {
+      if @is_safe(smaller) { @is_safe(larger) }
+    }
+  }
+}
+
+pub spec fn Risk.is_first_dip(self, count: Int) -> Bool {
+  count > 0 and @is_safe(count - 1) and not @is_safe(count) and @is_steady_below(count)
+}
+
+pub spec fn Risk.stays_from(self, from: Int, is_safe: Bool) -> Bool {
+  every new: i128 {
+    if from <= new { @is_safe(new) == is_safe }
+  }
+}
+
+// Whether there's a warning just if one is due, and both of its numbers are right.
+pub spec fn Risk.is_warned(self, warning: Warning?) -> Bool {
+  Warning { count, safe_from, .. } = warning else return every end: i128 { @is_steady_below(end) }
+  @is_first_dip(count) and match safe_from {
+    some(from) => count < from and not @is_safe(from - 1) and @stays_from(from, true)
+    none => @stays_from(count, false)
+  }
+}
+
+// Whether the review would use the window at `at`, and find there what the warning says.
+pub spec fn Risk.is_found_in(self, at: Int, warning: Warning) -> Bool {
+  score = @scores.get(at) else return false
+  improved = score.improved(@best, warning.count)
+  is_chosen(@scores, at, @rule.widen_below, warning.count)
+    and score.open == warning.open
+    and improved.count == warning.tally.count
+    and improved.points == warning.tally.points
+}
+
+pub spec fn Case.risk(self, stake: Stake) -> Risk {
+  Risk { scores: @scores(), rule: @rule, best: @best(), stake }
+}
+
+pub spec fn Case.is_warned(self, stake: Stake, warning: Warning?) -> Bool {
+  if @is_closed() { return warning is none }
+  @risk(stake).is_warned(warning)
+    and if warning is some(given) {
+      any at, months in @rule.window_months {
+        @has_window(months, given.window) and @risk(stake).is_found_in(at, given)
+      }
+    } else {
+      true
+    }
+}
+
+pub spec fn Case.has_warnings(self, prospect: Prospect) -> Bool {
+  @is_warned(:probation, prospect.probation_warning) and @is_warned(:badge, prospect.badge_warning)
 }
 
 // Whether this really is a mistake, and has the right effect and a right date for each window.
