@@ -3,13 +3,15 @@
 import time { Date }
 import ./calendar { Months }
 import ./events { Event, Measure, Source, missed_every_date }
-import ./outlook { Outlook }
+import ./outlook { Need, Outlook, Prospect }
 import ./records { Message, Order, Records }
+import ./recovery { Goal }
 import ./review { Assessment }
-import ./rules { Case }
+import ./rules { Case, Score }
 import ./shop { Shop }
-import ./target
+import ./target { Target }
 import ./verdicts { Verdict }
+import ./warnings { Stake, Warning }
 
 spec fn is_fair(entered: Records, date: Date, as_of: Date, found: Assessment) -> Bool {
   inquiries = if found.measure is :replies { entered.inquiries.size } else { 0 }
@@ -111,6 +113,59 @@ pub proof fn forecast_volume_is_real(case: Case, months: Months) {
   spec held = Case { ..case, as_of: case.review }
   prove held.counted(months).size == judged_in(case, months, held.judged())
   prove case.counted(months).size == judged_in(case, months, case.judged())
+}
+
+// Once I'm on the right side of a line, or have reached the number for it, a number of good orders
+// can only put me on the wrong side if it's between the two numbers of a warning.
+pub proof fn good_orders_never_hurt_unannounced(entered: Shop, today: Date, not_before: Date?) {
+  claim if Outlook.of(entered, today, not_before) returns view {
+    every prospect in view.forecast.prospects {
+      has_no_surprise(
+        rules.case_of(entered, prospect.assessment, view.forecast.date, today),
+        prospect,
+      )
+    }
+  } by {
+    if Outlook.of(entered, today, not_before) returns view {
+      prove every prospect in view.forecast.prospects {
+        has_no_surprise(
+          rules.case_of(entered, prospect.assessment, view.forecast.date, today),
+          prospect,
+        )
+      } by {
+        prove view.forecast.prospects.map(each_one => each_one.assessment).has(prospect.assessment)
+        warned_has_no_surprise(
+          rules.case_of(entered, prospect.assessment, view.forecast.date, today),
+          prospect,
+        )
+      }
+    }
+  }
+}
+
+spec fn has_no_surprise(case: Case, prospect: Prospect) -> Bool {
+  case.is_closed()
+    or (is_announced(case, :badge, prospect.for_badge, prospect.badge_warning)
+      and is_announced(case, :probation, prospect.to_avoid_probation, prospect.probation_warning))
+}
+
+spec fn is_announced(case: Case, stake: Stake, need: Need?, warning: Warning?) -> Bool {
+  every new: i128 {
+    if new_to_reach(case, need) is some(least)
+        and least <= new
+        and not case.risk(stake).is_safe(new) {
+      warning is some(given)
+        and given.count <= new
+        and not (given.safe_from is some(from) and from <= new)
+    }
+  }
+}
+
+// How many new orders make up the number, after the open ones. It's none if nothing was promised.
+spec fn new_to_reach(case: Case, need: Need?) -> Int? {
+  stated = need else return 0
+  :good_orders(count, first, last) = stated else return none
+  max(count - case.open_dates().count(day => first <= day and day <= last), 0)
 }
 
 spec fn has_no_news(order: Order, today: Date) -> Bool {
@@ -252,4 +307,110 @@ proof fn sources_agree(listed: [Event], id: Text) {
     == times_in(events.verdicts_of(listed), id)
 
   if listed.size > 0 { sources_agree(listed[..listed.size - 1], id) }
+}
+
+proof fn warned_has_no_surprise(case: Case, prospect: Prospect) {
+  require case.is_assessed(prospect.assessment), case.is_advised(prospect)
+  require case.has_warnings(prospect), rules.rule_for(case.shop.policy, case.measure) == case.rule
+
+  claim has_no_surprise(case, prospect)
+
+  if not case.is_closed() {
+    prove target.reaches(case.best(), 1, case.rule.badge)
+    for_badge_is_safe(case, prospect)
+    to_avoid_is_safe(case, prospect)
+    safe_is_announced(case, :badge, prospect.for_badge, prospect.badge_warning)
+    safe_is_announced(case, :probation, prospect.to_avoid_probation, prospect.probation_warning)
+  }
+}
+
+spec fn starts_safe(case: Case, stake: Stake, need: Need?) -> Bool {
+  if new_to_reach(case, need) is some(least) { case.risk(stake).is_safe(least) } else { true }
+}
+
+proof fn safe_is_announced(case: Case, stake: Stake, need: Need?, warning: Warning?) {
+  require starts_safe(case, stake, need), case.risk(stake).is_warned(warning)
+
+  claim is_announced(case, stake, need, warning)
+}
+
+proof fn for_badge_is_safe(case: Case, prospect: Prospect) {
+  require case.is_assessed(prospect.assessment), case.is_advised(prospect), not case.is_closed()
+  require target.reaches(case.best(), 1, case.rule.badge)
+
+  claim starts_safe(case, :badge, prospect.for_badge)
+
+  if prospect.for_badge is some(need) {
+    number_is_safe(case, :badge, Goal { line: case.rule.badge, minimum: case.rule.minimum }, need)
+  } else {
+    grade_is_kept(case, :badge, prospect.assessment)
+  }
+}
+
+proof fn to_avoid_is_safe(case: Case, prospect: Prospect) {
+  require case.is_assessed(prospect.assessment), case.is_advised(prospect), not case.is_closed()
+  require target.reaches(case.best(), 1, case.rule.badge)
+
+  claim starts_safe(case, :probation, prospect.to_avoid_probation)
+
+  if prospect.to_avoid_probation is some(need) and case.rule.probation is some(line) {
+    number_is_safe(case, :probation, Goal { line, minimum: 0 }, need)
+  } else {
+    grade_is_kept(case, :probation, prospect.assessment)
+  }
+}
+
+proof fn grade_is_kept(case: Case, stake: Stake, found: Assessment) {
+  require case.is_assessed(found), target.reaches(case.best(), 1, case.rule.badge)
+  require if stake is :badge {
+    found.grade is :meets_target
+  } else {
+    found.grade is not :below_probation
+  }
+
+  claim case.risk(stake).is_safe(0)
+
+  spec score = case.score(found.window.months)
+  more_good_never_lowers(score, case.best(), 0, score.open, case.rule.badge)
+  if case.rule.probation is some(line) {
+    more_good_never_lowers(score, case.best(), 0, score.open, line)
+  }
+
+  prove every at, months in case.rule.window_months {
+    if months == found.window.months { case.risk(stake).is_safe_in(at, 0) }
+  } by {
+    prove case.scores()[at] == score
+  }
+}
+
+proof fn number_is_safe(case: Case, stake: Stake, goal: Goal, need: Need) {
+  require case.is_needed(goal, need), target.reaches(case.best(), 1, goal.line)
+  require if stake is :badge {
+    goal.line == case.rule.badge and goal.minimum == case.rule.minimum
+  } else {
+    goal.line == case.rule.probation
+  }
+
+  claim starts_safe(case, stake, need)
+
+  if need is :good_orders(count, first, last) {
+    spec open = case.open_dates().count(day => first <= day and day <= last)
+    prove every at in 0..case.rule.window_months.size {
+      if case.spans(at, first, last) and case.is_met_in(at, goal, not case.is_closed(), count) {
+        case.risk(stake).is_safe(max(count - open, 0))
+      }
+    } by {
+      prove case.scores()[at].open == open
+      more_good_never_lowers(case.scores()[at], case.best(), count, max(count, open), goal.line)
+      prove case.risk(stake).is_safe_in(at, max(count - open, 0))
+    }
+  }
+}
+
+proof fn more_good_never_lowers(score: Score, best: Int, fewer: Int, more: Int, line: Target) {
+  require fewer <= more, target.reaches(best, 1, line)
+
+  claim if target.reaches(score.points + fewer * best, score.count + fewer, line) {
+    target.reaches(score.points + more * best, score.count + more, line)
+  }
 }

@@ -247,13 +247,13 @@ pub spec fn Risk.is_safe(self, new: Int) -> Bool {
   }
 }
 
-// Whether no unsafe number below `end` follows a safe one.
+// Whether this is an unsafe number that follows a safe one.
+pub spec fn Risk.is_dip(self, new: Int) -> Bool {
+  not @is_safe(new) and any fewer in 0..new { @is_safe(fewer) }
+}
+
 pub spec fn Risk.is_steady_below(self, end: Int) -> Bool {
-  every larger in 0..end {
-    every smaller in 0..larger {
-      if @is_safe(smaller) { @is_safe(larger) }
-    }
-  }
+  every new in 0..end { not @is_dip(new) }
 }
 
 pub spec fn Risk.is_first_dip(self, count: Int) -> Bool {
@@ -268,7 +268,7 @@ pub spec fn Risk.stays_from(self, from: Int, is_safe: Bool) -> Bool {
 
 // Whether there's a warning just if one is due, and both of its numbers are right.
 pub spec fn Risk.is_warned(self, warning: Warning?) -> Bool {
-  Warning { count, safe_from, .. } = warning else return every end: i128 { @is_steady_below(end) }
+  Warning { count, safe_from, .. } = warning else return every new: i128 { not @is_dip(new) }
   @is_first_dip(count) and match safe_from {
     some(from) => count < from and not @is_safe(from - 1) and @stays_from(from, true)
     none => @stays_from(count, false)
