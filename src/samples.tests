@@ -149,16 +149,33 @@ fn raise_the_stakes(edit rng: random.Rng, rule: Rule) -> Rule {
   }
 }
 
-// Makes warnings common, by good months that a shorter window would drop and by stricter rules.
+// An order that's a mistake in every measure, if enough days have passed.
+fn bad_order(date: Date) -> Order {
+  Order {
+    placed: date,
+    ship_by: date,
+    messages: [Message { received: date }],
+    ratings: [Rating { given: date, stars: 2 }],
+  }
+}
+
+// Makes warnings common, by stricter rules, recent mistakes and a good spell before them that a
+// shorter window would drop.
 pub fn risky_question(seed: u64) -> Question {
   var asked = random_question(seed), rng = random.new(seed ^ 1)
   edit terms = asked.shop.policy
   terms.dispatch = terms.dispatch.map(rule => raise_the_stakes(edit rng, rule))
   terms.replies = terms.replies.map(rule => raise_the_stakes(edit rng, rule))
   terms.ratings = terms.ratings.map(rule => raise_the_stakes(edit rng, rule))
-  for at in 0..rng.below(40) {
-    date = plus(asked.today, -20 - rng.below(70))
-    asked.shop.records.orders["good spell {at}"] = fixtures.good_order(date)
+
+  edit orders = asked.shop.records.orders
+  if rng.below(2) == 0 { orders.retain((_, order) => order.placed >= asked.today) }
+  for at in 0..rng.below(6) {
+    orders["slip {at}"] = bad_order(plus(asked.today, -rng.below(12)))
+  }
+
+  for at in 0..rng.below(50) {
+    orders["good spell {at}"] = fixtures.good_order(plus(asked.today, -25 - rng.below(50)))
   }
 
   asked
