@@ -9,12 +9,13 @@ stet add "$library" pottery/badge_outlook
 
 cat > src/main.stet <<'STET'
 import time { Date }
-import pottery/badge_outlook { InvalidShop, Order, Outlook, Policy, Rule, Shop, Target }
+import pottery/badge_outlook { InvalidShop, Order, Outlook, Policy, Rule, Shop, Target, Warning }
 
 fn day(text: Str) -> Date { Date.parse(text) else panic("not a date") }
 
 fn main() {
-  dispatch = Rule { badge: Target.read("2/3") else panic("not a target"), window_months: [3] }
+  line = Target.read("2/3") else panic("not a target")
+  dispatch = Rule { badge: line, probation: line, window_months: [3], minimum: 2 }
   var shop = Shop { policy: Policy { reviews: [day("2027-01-01")], dispatch } }
   shop.records.orders["mug"] = Order { placed: day("2026-12-01"), ship_by: day("2026-12-05") }
 
@@ -22,10 +23,12 @@ fn main() {
   prospect = view.forecast.prospects[0]
   :good_orders(count, _, _) = (prospect.for_badge else return) else return
   Console.print("{view.history[0].standing} {count} {prospect.mistakes[0].drop_outs[0].review}")
+  warning: Warning = prospect.probation_warning else return
+  Console.print("{warning.count} {warning.safe_from else return}")
 
   _ = Shop.from_json("\{}") catch InvalidShop(invalid) { Console.print(invalid.path) }
 }
 STET
 
 stet run src/main.stet > out
-printf 'no_badge 2 2027-04-01\npolicy\n' | diff - out
+printf 'no_badge 2 2027-04-01\n1 2\npolicy\n' | diff - out

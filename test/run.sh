@@ -29,6 +29,14 @@ expect_line 'Standing on 2026-12-20: no badge, by the review of 2026-12-01'
 expect_line 'So far: 1350/1500 (90.0%), below target'
 expect_line 'To meet the target: 1500 more on-time orders'
 
+# A warning that counted up to these numbers would never come.
+huge='"window_months": [3, 12], "widen_below": 72057594037927936, "minimum": 72057594037927936'
+huge="$huge"', "probation": "0.999999999999999999", "badge": "0.999999999999999999"'
+sed "2s/.*/\"dispatch\": {$huge},/" large.json > huge.json
+"$PROGRAM" huge.json --today 2026-12-20 > out
+expect_line 'Take care: 72057594037921936 new on-time orders would give'
+expect_line 'below the probation line; 149999999999999998500 or more would avoid it'
+
 echo '{"policy": {"reviews": ["2020-01-01"], "dispatch": {"badge": 1, "window_months": [3]}}}' > new.json
 
 # These zones are 26 hours apart, so their dates always differ.
