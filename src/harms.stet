@@ -133,7 +133,6 @@ pub proof fn good_orders_never_hurt_unannounced(entered: Shop, today: Date, not_
           prospect,
         )
       } by {
-        prove view.forecast.prospects.map(each_one => each_one.assessment).has(prospect.assessment)
         warned_has_no_surprise(
           rules.case_of(entered, prospect.assessment, view.forecast.date, today),
           prospect,
@@ -316,10 +315,13 @@ proof fn warned_has_no_surprise(case: Case, prospect: Prospect) {
   claim has_no_surprise(case, prospect)
 
   if not case.is_closed() {
-    prove target.reaches(case.best(), 1, case.rule.badge)
     for_badge_is_safe(case, prospect)
     to_avoid_is_safe(case, prospect)
+
+    // Each line starts from a safe number, so any larger one that fails has a warning.
     safe_is_announced(case, :badge, prospect.for_badge, prospect.badge_warning)
+
+    // The same goes for probation.
     safe_is_announced(case, :probation, prospect.to_avoid_probation, prospect.probation_warning)
   }
 }
@@ -371,6 +373,8 @@ proof fn grade_is_kept(case: Case, stake: Stake, found: Assessment) {
   claim case.risk(stake).is_safe(0)
 
   spec score = case.score(found.window.months)
+
+  // Open events that end well can't take the score below either line.
   more_good_never_lowers(score, case.best(), 0, score.open, case.rule.badge)
   if case.rule.probation is some(line) {
     more_good_never_lowers(score, case.best(), 0, score.open, line)

@@ -128,7 +128,6 @@ fn gather_one(shop: Shop, measure: Measure, rule: Rule, date: Date, as_of: Date)
   })
 
   spec case = Case { shop, measure, rule, review: date, as_of }
-  prove every at, months in rule.window_months { case.has_window(months, candidates[at].window) }
 
   prove every at, months in rule.window_months {
     score_in(candidates[at]) == case.score(months)
@@ -190,8 +189,6 @@ pub fn assess(evidence: Evidence) -> Assessment {
   proof hurting_is_listed(window, rule, evidence.events)
   prove every case: Case {
     if evidence.is_for(case) { within(window, case.judged()) == case.counted(window.months) }
-  } by {
-    window_is_covered(case, window.months, window)
   }
 
   Assessment {

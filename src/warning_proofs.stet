@@ -29,7 +29,6 @@ proof fn stays_unsafe(risk: Risk, count: Int) {
       }
     }
   } by {
-    stays_judged(risk, count, at, new)
     hopeless_is_safe_until_judged(risk, at, new)
   }
 }
@@ -39,18 +38,6 @@ proof fn hopeless_is_safe_until_judged(risk: Risk, at: Int, new: Int) {
 
   claim risk.is_safe_in(at, new)
     == (risk.stake is :probation and risk.scores[at].volume() + new < risk.rule.minimum)
-}
-
-proof fn stays_judged(risk: Risk, count: Int, at: Int, new: Int) {
-  require is_nested(risk), is_hopeless(risk), not risk.is_safe(count), count <= new
-  require risk.scores.size == risk.rule.window_months.size
-  require is_chosen(risk.scores, at, risk.rule.widen_below, new)
-
-  claim risk.stake is :badge or risk.scores[at].volume() + new >= risk.rule.minimum
-
-  if at == risk.scores.size - 1 {
-    prove is_chosen(risk.scores, at, risk.rule.widen_below, count)
-  }
 }
 
 pub proof fn windows_are_nested(case: Case, stake: Stake) {

@@ -37,7 +37,6 @@ pub fn warning_for(evidence: Evidence, stake: Stake) -> Warning? {
 
   var new: i128 = 0, was_safe = false, found: Warning? = none
   loop {
-    invariant new >= 0
     invariant if found is none {
       risk.is_steady_below(new)
         and was_safe == (new > 0 and risk.is_safe(new - 1))
