@@ -2,7 +2,8 @@
 
 A library, with a small command, that folds orders, messages and ratings into a shop's badge or
 probation standing. It replays each monthly review, and shows which orders are hurting the shop,
-when they'll drop out of the count, and how many good ones would meet the target.
+when they'll drop out of the count, and how many good ones would meet the target. It also warns when
+more good orders would cost the target, or bring probation.
 
     stet build
     tmp/main examples/potter.json --today 2027-01-08
@@ -84,9 +85,38 @@ messages for each conversation that has no order.
   But the review will count them however they end, so they count toward `widen_below`, and toward
   the `minimum` for probation.
 - **The number of good orders** assumes no new mistakes, and the open ones within its dates are the
-  first of them. Each measure has its own number. New orders can shorten a widened window and so
-  drop old good ones, which means that going past the number with new orders doesn't always keep the
-  target met. Run it again as orders come in.
+  first of them. Each measure has its own number.
+
+## When more good orders would hurt
+
+New orders can shorten a widened window and so drop old good ones, or bring a poor score up to the
+`minimum` for being judged. So the forecast supposes that every open event ends well, and that any
+number of new good ones come, dated in the shortest window. A number is *safe* for the probation
+line if the measure wouldn't mean probation, and for the target if it would be on target. If a safe
+number is followed by a larger one that isn't, there's a warning for that line:
+
+```text
+  Take care: 2 new on-time orders, besides 1 still open, would give 8/10 (80.0%) over 1 month, below the probation line; 6 or more would avoid it
+  Take care: 2 new on-time orders, besides 1 still open, would give 8/10 (80.0%) over 1 month, below target; 12 or more would meet it
+```
+
+- The first number is the smallest unsafe one that follows a safe one. The score, the months and
+  the open events are those of the window that the review would then use.
+- The last number is the smallest from which every number is safe. Some between the two may be safe
+  as well. If there's none, the line ends with "no larger number would avoid it".
+- Both count only new events, while the number needed includes the open ones.
+- There are no warnings once the review's windows have closed.
+
+## Limits
+
+- The number needed is the smallest, and assumes no new mistakes. An open order that goes wrong can
+  spoil it, and a warning's numbers too.
+- An order's latest agreed date holds at every review. A marketplace that doesn't reopen its reviews
+  for a later extension may have been harsher than the replay.
+- A window is counted back from its own review, so two may overlap. With reviews at the month's end,
+  a parcel due on January 29 counts on January 31, and in February 28's one-month window too.
+- Time is in whole days, so "reply within 24 hours" is either the same day or the end of the next.
+- One review doesn't affect the next: there are no grace months or minimum terms of probation.
 
 ## The library
 
@@ -103,7 +133,8 @@ pub fn is_on_course(shop_json: [u8], today: Date) -> Bool {
 }
 ```
 
-A `Shop` can also be built directly, from a `Policy` and `Records`.
+A `Shop` can also be built directly, from a `Policy` and `Records`. Each prospect has its
+warnings in `probation_warning` and `badge_warning`.
 
 ## What's proved, and what's tested
 
@@ -122,6 +153,15 @@ Proved of what `Outlook.of` returns, for every shop, day and review:
   number would do, none would.
 - Once the windows have closed, the number asks only for messages that are still open. "Too late for
   this review" is said just when no number of those would do, though new ones would have.
+- Until the windows close, there's a warning for a line just when a safe number of new good events
+  is followed by an unsafe one. Its first number is the smallest such, and it has the window, the
+  score and the open events that go with that number. Its last number is the smallest from which
+  every number is safe, and if it has none, every number from the first on fails. After the windows
+  close there are no warnings.
+- If a measure is on target or reaches the number needed, and its open events end well, a number of
+  new good ones in the shortest window can only miss the target if it's a warning's first number or
+  more, and less than its last. The same goes for probation, if the forecast didn't show it or the
+  number to avoid it is reached.
 - Each mistake that's listed is a real one. Its drop-out date for a window is the first coming review
   at which it's too old, and it stays too old for that window and any shorter one.
 - Every mistake that a coming review could count, in any window, is listed.
@@ -138,10 +178,14 @@ Only tested:
 - That there's an outlook at all, and not an error about the calendar's ends.
 - That the list of open events is right, that the mistakes behind today's standing are listed even
   when they can't count again, the order of both lists, and the due and sent dates shown in them.
+- That entering good orders and finishing open ones changes the real review's score by just what
+  the numbers and the warnings suppose. The proofs add them to each window's score.
+- That there's still a warning if the number needed was reached on dates that only a wider window has.
+- That a policy's huge numbers don't slow the warnings.
 - Reading the file, up to a target's text, and writing the report.
 
 Besides examples, the tests ask about random shops on random schedules, days and reviews. They compare
 the answers with a plain model and with the report, and replay later reviews to see each mistake drop
 out. They also take the advice, by finishing open events and entering new ones across the stated
-dates, and then hold the real review. A script runs ten years and 60,000 orders, which takes about a
-second, and another calls the library from a new project.
+dates, and then hold the real review. They do that with each warning's numbers too. A script runs ten
+years and 60,000 orders, which takes about a second, and another calls the library from a new project.
