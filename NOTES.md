@@ -17,6 +17,10 @@ None.
    unannounced probation.
 8. Every warning is true: its first number really fails, and every number from its last one on is
    really safe.
+9. When I look ahead, and just the supposed events come, and they and my open ones go well, each real
+   review finds the window, score and standing that I was shown.
+10. What I have to spare is exact: losing that much keeps the target at that review, and losing one
+    more misses it.
 
 ## Other rules
 - The number needed is the smallest, and assumes no new mistakes.
@@ -41,3 +45,10 @@ None.
 - I'm shown the mistakes behind my standing, and every one that a coming review could count, even if
   only in a wider window.
 - A review, a window or a reply's deadline outside the years 0 to 9999 is an error.
+- The days of my pace are the same for every measure. They start from any order or message, even a
+  canceled order, or a message when replies aren't judged.
+- An order that's due today is in the count of my pace, and isn't one of the orders in hand. Orders
+  in hand also take the place of new ones at a pace that I set, however far off they're due.
+- The paces are independent: a supposed order brings no conversation or rating with it.
+- A pace without `--ahead` is a wrong option even if its measure has no rule.
+- Under a target of 0%, every good event is to spare, and there's no further one to lose.
