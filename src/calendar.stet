@@ -69,6 +69,16 @@ pub fn reviews_through(schedule: Schedule, today: Date) -> List<Date> {
   held
 }
 
+// Returns the dates of the next `count` reviews after today.
+pub fn reviews_after(schedule: Schedule, today: Date, count: Size) -> List<Date> {
+  var coming = List<Date>()
+  for _ in 0..count {
+    coming.push(review_after(schedule, coming.last() else today))
+  }
+
+  coming
+}
+
 // The days whose events count at a review, including `first` and `last`.
 pub data Window { months: Months, first: Date, last: Date }
 

@@ -1,0 +1,81 @@
+// What the coming reviews will find, if events keep coming at the seller's pace and all go well.
+import time { Date }
+import ./calendar { OffCalendar }
+import ./events { Measure }
+import ./pace { ChosenPaces, Pace }
+import ./review { Assessment, Candidate, Evidence, Standing }
+import ./shop { Shop }
+import ./target { Tally, Target, Total }
+
+pub type ReviewCount = Int where 1 <= it <= 36
+
+// There's a pace for each judged measure. The reviews and the spells go from the earliest on.
+pub data Lookahead { paces: List<Pace>, reviews: List<Projection>, badge_spells: List<Spell> }
+
+// One coming review, with a margin for each judged measure.
+pub data Projection { date: Date, standing: Standing, margins: List<Margin> }
+
+// `spare` is the most good events that could be late instead, or for ratings the most stars that
+// could be lost in all, with the target still met. It's none unless the measure is on target.
+pub data Margin { assessment: Assessment, spare: Total? }
+
+// The first and last of some reviews in a row that all give the badge. They may be the same one.
+pub data Spell { first: Date, last: Date }
+
+// Looks at the next `count` reviews after today.
+pub fn Lookahead.of(
+  shop: Shop,
+  today: Date,
+  count: ReviewCount,
+  chosen: ChosenPaces = ChosenPaces {},
+) -> Lookahead fails OffCalendar {
+  paces = paces_of(shop, chosen, today)
+  reviews = calendar.reviews_after(shop.policy.reviews, today, count)
+    .map(date => project(shop, paces, date, today))
+  Lookahead { paces, reviews, badge_spells: badge_spells(reviews) }
+}
+
+fn paces_of(shop: Shop, chosen: ChosenPaces, today: Date) -> List<Pace> {
+  Measure.all.filter(measure => shop.policy.rule(measure) is not none).map(measure => {
+    known = events.of_measure(shop.records, measure, shop.policy.reply_days, today)
+    Pace.of(measure, known, shop.records, chosen, today)
+  })
+}
+
+fn project(shop: Shop, paces: [Pace], date: Date, today: Date) -> Projection {
+  gathered = review.gather(shop, date, today)
+  margins = List.filled_by(gathered.size, at => margin_for(gathered[at], paces[at], today))
+  standing = review.standing_for(margins.map(margin => margin.assessment.grade))
+  Projection { date, standing, margins }
+}
+
+fn margin_for(evidence: Evidence, pace: Pace, today: Date) -> Margin {
+  candidates = evidence.candidates.map(candidate => if_all_goes_well(candidate, pace, today))
+  assessment = review.assess(Evidence { ..evidence, candidates })
+  if assessment.grade is not :meets_target { return Margin { assessment, spare: none } }
+  Margin { assessment, spare: points_to_spare(assessment.tally, assessment.rule.badge) }
+}
+
+// Returns what a window would have once its open events and the new ones had all ended well.
+fn if_all_goes_well(candidate: Candidate, pace: Pace, today: Date) -> Candidate {
+  Candidate { window, tally, open } = candidate
+  good = open + pace.new_in(window, today)
+  count = Size.of(tally.count + good) else panic("that takes more records than fit in memory")
+  points = Total(tally.points + good * pace.measure.best)
+  Candidate { window, tally: Tally { count, points }, open: 0 }
+}
+
+// A slip or a lost star costs one point. It leaves the count as it was, and so the window too.
+fn points_to_spare(tally: Tally, line: Target) -> Total {
+  require tally.meets(line)
+
+  surplus = i128(tally.points) * line.denominator - i128(line.numerator) * tally.count
+  Total(surplus / line.denominator)
+}
+
+fn badge_spells(reviews: [Projection]) -> List<Spell> {
+  reviews
+    .chunks_by(coming => coming.standing)
+    .filter(run => run[0].standing is :badge)
+    .map(run => Spell { first: run[0].date, last: run[run.size - 1].date })
+}
