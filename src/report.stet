@@ -2,7 +2,9 @@
 import printf
 import unicode
 import ./events { Event, Measure, Source }
+import ./lookahead { Lookahead, Margin, Spell }
 import ./outlook { Effect, Mistake, Need, Outlook, Prospect }
+import ./pace { Pace }
 import ./review { Assessment, Grade, Standing }
 import ./target { Tally }
 import ./warnings { Stake, Warning }
@@ -31,6 +33,17 @@ table dated(measure: Measure) -> Str {
   :ratings  => "given"
 }
 
+table event_noun(measure: Measure) -> Str {
+  :dispatch => "order"
+  :replies  => "conversation"
+  :ratings  => "rating"
+}
+
+table spare_noun(measure: Measure) -> Str {
+  :dispatch or :replies => "slip"
+  :ratings              => "star"
+}
+
 table standing_text(standing: Standing) -> Str {
   :badge     => "badge"
   :no_badge  => "no badge"
@@ -50,7 +63,7 @@ table effect_text(effect: Effect) -> Str {
   :not_mature => "Not mature yet"
 }
 
-pub fn render(view: Outlook) -> Text {
+pub fn render(view: Outlook, ahead: Lookahead? = none) -> Text {
   var sections: List<Text> = [current_standing(view), history_table(view)]
   for prospect in view.forecast.prospects {
     var section = "{title(prospect.assessment.measure)} at the review of {view.forecast.date}\n"
@@ -58,6 +71,7 @@ pub fn render(view: Outlook) -> Text {
     sections.push(section)
   }
 
+  if ahead is some(coming) { sections.push(looking_ahead(coming)) }
   sections.join("\n")
 }
 
@@ -201,6 +215,45 @@ fn drop_out_text(mistake: Mistake) -> Text {
   }
 
   text
+}
+
+fn looking_ahead(ahead: Lookahead) -> Text {
+  var text = "Looking ahead, if all goes well\n"
+  text.add("  Pace: {ahead.paces.map(pace_text).join(", ")}\n")
+  for coming in ahead.reviews {
+    text.add("  {coming.date}: {standing_text(coming.standing)}\n")
+    for margin in coming.margins { text.add("    {margin_text(margin)}\n") }
+  }
+
+  text + "  Badge: {spells_text(ahead.badge_spells)}\n"
+}
+
+fn pace_text(pace: Pace) -> Text {
+  "{counted(pace.count, event_noun(pace.measure))} in {pace.days} days"
+}
+
+fn margin_text(margin: Margin) -> Text {
+  Assessment { measure, window, tally, grade, .. } = margin.assessment
+  score = "{score_text(tally, measure)} over {window.months.with_noun("month")}"
+  var text = "{title(measure)}: {score}, {grade_text(grade)}"
+  if margin.spare is some(spare) { text.add(", {counted(spare, spare_noun(measure))} to spare") }
+  text
+}
+
+fn spells_text(spells: [Spell]) -> Text {
+  if spells.is_empty() { return "at none of these reviews" }
+  spells
+    .map(spell => if spell.first == spell.last {
+      "{spell.first}"
+    } else {
+      "{spell.first} to {spell.last}"
+    })
+    .join(", ")
+}
+
+// Unlike `with_noun`, this puts no commas in a large count.
+fn counted(count: Int, noun: Str) -> Text {
+  "{count} {noun}" + if count == 1 { "" } else { "s" }
 }
 
 fn event_text(event: Event, unsent: Str = "not sent") -> Text {
