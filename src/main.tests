@@ -47,3 +47,56 @@ test "a day that can't be used is refused" with scenarios {
     }
   })
 }
+
+test "--ahead adds its section to the report, whatever --review says" with scenarios {
+  with_tool(() => {
+    usual = "potter.json --today 2027-01-08 --review 2027-04-01"
+    section = run_command("{usual} --ahead 4 --orders 5").stdout
+        .strip_prefix(run_command(usual).stdout + "\n")
+      else ""
+    expect section.starts_with("""
+      Looking ahead, if all goes well
+        Pace: 5 orders in 30 days, 6 conversations in 72 days, 6 ratings in 72 days
+        2027-02-01: no badge
+      """)
+    expect section.ends_with("  Badge: 2027-04-01 to 2027-05-01\n")
+
+    expect run_command("{usual} --ahead 36 --conversations 0 --ratings 1000000").stdout.contains(
+      "Pace: 28 orders in 72 days, 0 conversations in 30 days, 1000000 ratings in 30 days\n"
+    )
+  })
+}
+
+test "a number that's out of range or not whole is a wrong option" with scenarios {
+  with_tool(() => {
+    for count in ["0", "37", "-1", "1.5", "three"] {
+      expect run_command("potter.json --ahead {count}").exit_code == 2
+    }
+
+    for option in ["--orders", "--conversations", "--ratings"] {
+      for count in ["-1", "1000001", "2.5"] {
+        expect run_command("potter.json --ahead 1 {option} {count}").exit_code == 2
+      }
+    }
+  })
+}
+
+test "a pace without --ahead is a wrong option" with scenarios {
+  with_tool(() => {
+    for option in ["--orders 5", "--conversations 0", "--ratings 5"] {
+      refused = run_command("potter.json --today 2026-06-15 {option}")
+      expect refused.exit_code == 2 and refused.stdout == "" and refused.stderr.contains("--ahead")
+    }
+  })
+}
+
+test "looking past the calendar's end is an error, and nothing is printed" with scenarios {
+  with_tool(() => {
+    write_file("last.json", potter.replace(`["2026-12-01"]`, `["9999-11-01"]`))
+    expect run_command("last.json --today 9999-10-15 --ahead 2").exit_code == 0
+    expect run_command("last.json --today 9999-10-15 --ahead 3") == CommandResult {
+      exit_code: 1,
+      stderr: "badge-outlook: a review, a window or a deadline falls outside the years 0 to 9999\n",
+    }
+  })
+}
