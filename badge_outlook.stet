@@ -3,7 +3,9 @@ pub module
 
 import ./src/calendar
 import ./src/events
+import ./src/lookahead
 import ./src/outlook
+import ./src/pace
 import ./src/policy
 import ./src/records
 import ./src/review
@@ -42,7 +44,15 @@ pub type Mistake = outlook.Mistake
 pub type Effect = outlook.Effect
 pub type DropOut = outlook.DropOut
 
-// What those two calls fail with.
+// What `Lookahead.of` takes and returns.
+pub type ChosenPaces = pace.ChosenPaces
+pub type Lookahead = lookahead.Lookahead
+pub type Pace = pace.Pace
+pub type Projection = lookahead.Projection
+pub type Margin = lookahead.Margin
+pub type Spell = lookahead.Spell
+
+// What those calls fail with.
 pub type InvalidShop = shop.InvalidShop
 pub type OffCalendar = calendar.OffCalendar
 
@@ -55,3 +65,6 @@ pub type Denominator = target.Denominator
 pub type Stars = records.Stars
 pub type Points = target.Points
 pub type Total = target.Total
+pub type ReviewCount = lookahead.ReviewCount
+pub type MonthlyCount = pace.MonthlyCount
+pub type PaceDays = pace.PaceDays

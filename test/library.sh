@@ -9,7 +9,9 @@ stet add "$library" pottery/badge_outlook
 
 cat > src/main.stet <<'STET'
 import time { Date }
-import pottery/badge_outlook { InvalidShop, Order, Outlook, Policy, Rule, Shop, Target, Warning }
+import pottery/badge_outlook {
+  ChosenPaces, InvalidShop, Lookahead, Order, Outlook, Policy, Rule, Shop, Target, Warning,
+}
 
 fn day(text: Str) -> Date { Date.parse(text) else panic("not a date") }
 
@@ -26,9 +28,13 @@ fn main() {
   warning: Warning = prospect.probation_warning else return
   Console.print("{warning.count} {warning.safe_from else return}")
 
+  ahead = Lookahead.of(shop, day("2027-01-08"), 2, ChosenPaces { orders: 30 })
+  spare = ahead.reviews[0].margins[0].spare else return
+  Console.print("{ahead.paces[0].count} {spare} {ahead.badge_spells[0].last}")
+
   _ = Shop.from_json("\{}") catch InvalidShop(invalid) { Console.print(invalid.path) }
 }
 STET
 
 stet run src/main.stet > out
-printf 'no_badge 2 2027-04-01\n1 2\npolicy\n' | diff - out
+printf 'no_badge 2 2027-04-01\n1 2\n30 7 2027-03-01\npolicy\n' | diff - out

@@ -29,6 +29,16 @@ expect_line 'Standing on 2026-12-20: no badge, by the review of 2026-12-01'
 expect_line 'So far: 1350/1500 (90.0%), below target'
 expect_line 'To meet the target: 1500 more on-time orders'
 
+"$PROGRAM" large.json --today 2026-12-20 --ahead 36 > out
+expect_line 'Pace: 1500 orders in 90 days, 1500 conversations in 90 days, 1500 ratings in 90 days'
+expect_line 'Dispatch: 1533/1683 (91.0%) over 3 months, below target'
+expect_line 'Badge: 2027-03-01 to 2029-12-01'
+
+# At the largest pace, nearly a hundred billion orders come before this review.
+echo '{"policy": {"reviews": ["9996-01-01"], "dispatch": {"badge": "99%", "window_months": [100000]}}}' > far.json
+"$PROGRAM" far.json --today 2026-12-20 --ahead 36 --orders 1000000 > out
+expect_line 'Dispatch: 97020933333/97020933333 (100.0%) over 100,000 months, on target, 970209333 slips to spare'
+
 # A warning that counted up to these numbers would never come.
 huge='"window_months": [3, 12], "widen_below": 72057594037927936, "minimum": 72057594037927936'
 huge="$huge"', "probation": "0.999999999999999999", "badge": "0.999999999999999999"'
