@@ -4,11 +4,12 @@ import time { Date }
 import ./calendar
 import ./events { Event, Measure }
 import ./fixtures { good_order }
-import ./outlook { Forecast, Need, Prospect }
-import ./records { Message, Order }
+import ./lookahead { Lookahead }
+import ./outlook { Forecast, Need, Outlook, Prospect }
+import ./records { Message, Order, Rating }
 import ./recovery { Goal }
 import ./review { Assessment }
-import ./samples { Question, plus, random_question, risky_question }
+import ./samples { AheadQuestion, Question, ahead_question, plus, random_question, risky_question }
 import ./shop { Shop }
 import ./target { Tally }
 import ./warnings { Stake, Warning }
@@ -280,5 +281,125 @@ test "a seller who goes past the number is never hurt without a warning" (seed: 
     reached = new_orders_for(edit rng, need, open, risk.asked.today) else continue
     dates = reached + risk.new_orders(edit rng, rng.below(20))
     expect risk.is_safe_with(dates) or risk.warning is not none
+  }
+}
+
+// Enters a good event that no other measure counts.
+fn enter_good(edit entered: Shop, measure: Measure, id: Str, date: Date) {
+  order = Order { placed: date, ship_by: date }
+  match measure {
+    :dispatch => entered.records.orders[id] = Order { ..order, shipped: date }
+    :replies => entered.records.inquiries[id] = [Message { received: date, answered: date }]
+    :ratings => entered.records.orders[id] = Order {
+      ..order,
+      canceled: date,
+      ratings: [Rating { given: date, stars: 5 }],
+    }
+  }
+}
+
+// Returns the shop as it would be by the last review, if just what was supposed had happened.
+fn gone_well(asked: AheadQuestion, view: Lookahead) -> Shop {
+  var entered = rewound(asked.shop, asked.today)
+  for Prospect { assessment, open, .. } in Outlook.of(asked.shop, asked.today).forecast.prospects {
+    for event in open { finish(edit entered, event, assessment.measure, asked.today) }
+  }
+
+  last = view.reviews[view.reviews.size - 1].date
+  for pace in view.paces {
+    var k = pace.in_hand + 1
+    while pace.count > 0 {
+      date = plus(asked.today, (k * pace.days).ceil_div(pace.count))
+      if date > last { break }
+      enter_good(edit entered, pace.measure, "new {pace.measure} {k}", date)
+      k += 1
+    }
+  }
+
+  entered
+}
+
+fn real_review(entered: Shop, date: Date) -> review.Review {
+  review.hold(date, review.gather(entered, date, date))
+}
+
+test "if just the supposed events come and all go well, each real review is as shown" (seed: u64) {
+  var rng = random.new(seed)
+  for _ in 0..10 {
+    asked = ahead_question(u64(rng.below(1 << 48)))
+    view = asked.ask()
+    entered = gone_well(asked, view)
+    for shown in view.reviews {
+      held = real_review(entered, shown.date)
+      expect held.standing == shown.standing
+      expect held.assessments.map(found => (found.measure, found.window, found.tally, found.grade))
+        == shown.margins
+          .map(margin => margin.assessment)
+          .map(found => (found.measure, found.window, found.tally, found.grade))
+    }
+  }
+}
+
+// Makes a good event late, or takes some stars from a rating. Returns the points that were lost.
+fn spoil(edit entered: Shop, measure: Measure, event: Event, at_most: Int) -> Int {
+  if event.outcome is not (:on_time | :rated(_)) { return 0 }
+  unanswered: List<Message> = [Message { received: event.date }]
+  match event.source {
+    :inquiry(id) => entered.records.inquiries[id] = unanswered
+    :order(id) => {
+      edit order = entered.records.orders.get(id) else panic("an event has its order")
+      if event.outcome is :rated(stars) {
+        lost = min(stars - 1, at_most)
+        order.ratings = [Rating { given: event.date, stars: stars - lost }]
+        return lost
+      }
+
+      if measure is :replies { order.messages = unanswered } else { order.shipped = none }
+    }
+  }
+
+  1
+}
+
+// Loses just this many points, from any of the window's events.
+fn after_losing(
+  edit rng: random.Rng,
+  take entered: Shop,
+  found: Assessment,
+  date: Date,
+  points: Int,
+) -> Shop {
+  var counted = events.of_measure(entered.records, found.measure, entered.policy.reply_days, date)
+    .filter(event => found.window.has(event.date))
+  rng.shuffle(edit counted)
+
+  var left = points
+  for event in counted {
+    if left > 0 { left -= spoil(edit entered, found.measure, event, left) }
+  }
+
+  expect left == 0
+  entered
+}
+
+test "losing what's to spare keeps the target at the real review, and one more misses it" (
+  seed: u64,
+) {
+  var rng = random.new(seed)
+  for _ in 0..5 {
+    asked = ahead_question(u64(rng.below(1 << 48)))
+    view = asked.ask()
+    entered = gone_well(asked, view)
+    for shown in view.reviews {
+      for at, margin in shown.margins {
+        expect (margin.spare is not none) == (margin.assessment.grade is :meets_target)
+        spare = margin.spare else continue
+        for lost in [spare, spare + 1] {
+          spoiled = after_losing(edit rng, entered, margin.assessment, shown.date, lost)
+          grade = real_review(spoiled, shown.date).assessments[at].grade
+          expect (grade is :meets_target) == (lost == spare)
+        }
+      }
+    }
   }
 }

@@ -4,10 +4,13 @@ import time { Date }
 import ./events { Measure, Source }
 import ./fixtures { day, good_order }
 import ./outlook { Need, Outlook }
+import ./pace { Pace }
 import ./policy { Rule }
 import ./records { Message, Order, Rating }
 import ./review { Assessment, Grade, Standing }
-import ./samples { Question, plus, random_question, random_shop, risky_question }
+import ./samples {
+  AheadQuestion, Question, ahead_question, plus, random_question, random_shop, risky_question,
+}
 import ./shop { Shop }
 import ./target
 import ./warnings { Stake, Warning }
@@ -345,4 +348,40 @@ test "every mistake that can still count is listed, and drops out on its date" (
       }
     }
   }
+}
+
+fn model_pace(asked: AheadQuestion, measure: Measure) -> Pace {
+  AheadQuestion { shop: entered, today, chosen, .. } = asked
+  dates = model_results(entered, measure, today).map(one => one.date)
+    + model_open(entered, measure, today).map(((_, dated)) => dated)
+  in_hand = if measure is :dispatch { dates.count(dated => dated > today) } else { 0 }
+  if [chosen.orders, chosen.conversations, chosen.ratings][Int(measure)] is some(count) {
+    return Pace { measure, count, days: 30, in_hand }
+  }
+
+  var begun = List<Date>()
+  for _, order in entered.records.orders {
+    begun += [order.placed] + order.messages.map(message => message.received)
+  }
+
+  for _, messages in entered.records.inquiries {
+    begun += messages.map(message => message.received)
+  }
+
+  // This goes back a day at a time, while there's a record from before the days so far.
+  var days = plus(today, -29).through(today)
+  while days.size < 90 and begun.any(date => date < days[0]) { days.insert(0, plus(days[0], -1)) }
+  Pace { measure, count: dates.count(dated => days.has(dated)), days: days.size, in_hand }
+}
+
+test "the paces match a plain model, and the reviews ahead are the next ones" (seed: u64) {
+  asked = ahead_question(seed)
+  view = asked.ask()
+  judged = Outlook.of(asked.shop, asked.today).forecast.prospects
+  expect view.paces == judged.map(prospect => model_pace(asked, prospect.assessment.measure))
+
+  days = plus(asked.today, 1)
+    .through(day("2027-12-31"))
+    .filter(date => is_review_day(asked.shop.policy.reviews, date))
+  expect view.reviews.map(coming => coming.date) == days[..asked.count]
 }

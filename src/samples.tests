@@ -3,7 +3,9 @@ import random
 import time { Date }
 import ./calendar
 import ./fixtures { day, goal }
+import ./lookahead { Lookahead, ReviewCount }
 import ./outlook { Outlook }
+import ./pace { ChosenPaces, MonthlyCount }
 import ./policy { Policy, Rule }
 import ./records { Message, Order, Rating }
 import ./shop { Shop }
@@ -179,4 +181,39 @@ pub fn risky_question(seed: u64) -> Question {
   }
 
   asked
+}
+
+// The arguments of one call of Lookahead.of.
+pub data AheadQuestion { shop: Shop, today: Date, count: ReviewCount, chosen: ChosenPaces }
+
+pub fn AheadQuestion.ask(self) -> Lookahead { Lookahead.of(@shop, @today, @count, @chosen) }
+
+fn random_pace(edit rng: random.Rng) -> MonthlyCount? {
+  match rng.below(6) {
+    0 => rng.below(4)
+    1 => rng.below(45)
+    else => none
+  }
+}
+
+// Adds a few orders in hand to a random shop. Some have been shipped, and some are due months off.
+pub fn ahead_question(seed: u64) -> AheadQuestion {
+  var rng = random.new(seed ^ 2)
+  var asked = if rng.below(2) == 0 { random_question(seed) } else { risky_question(seed) }
+  today = asked.today
+  for at in 0..rng.below(4) {
+    asked.shop.records.orders["in hand {at}"] = Order {
+      placed: today,
+      ship_by: plus(today, rng.below(100)),
+      shipped: if rng.below(2) == 0 { today } else { none },
+    }
+  }
+
+  chosen = ChosenPaces {
+    orders: random_pace(edit rng),
+    conversations: random_pace(edit rng),
+    ratings: random_pace(edit rng),
+  }
+
+  AheadQuestion { shop: asked.shop, today, count: 1 + rng.below(6), chosen }
 }
