@@ -69,10 +69,26 @@ pub fn reviews_through(schedule: Schedule, today: Date) -> List<Date> {
   held
 }
 
+// Whether each of these is the first review after the one before it, starting from today.
+pub spec fn are_reviews_after(schedule: Schedule, today: Date, dates: [Date]) -> Bool {
+  every at, date in dates {
+    previous = dates.get(at - 1) else today
+    today < date and previous < date and is_review_day(schedule, date) and every other: Date {
+      if previous < other and is_review_day(schedule, other) { date <= other }
+    }
+  }
+}
+
 // Returns the dates of the next `count` reviews after today.
 pub fn reviews_after(schedule: Schedule, today: Date, count: Size) -> List<Date> {
+  claim if succeeds {
+    result.size == count and are_reviews_after(schedule, today, result)
+  }
+
   var coming = List<Date>()
-  for _ in 0..count {
+  for done in 0..count {
+    invariant coming.size == done and are_reviews_after(schedule, today, coming)
+
     coming.push(review_after(schedule, coming.last() else today))
   }
 

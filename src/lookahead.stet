@@ -1,10 +1,12 @@
 // What the coming reviews will find, if events keep coming at the seller's pace and all go well.
 import time { Date }
-import ./calendar { OffCalendar }
+import ./calendar { Months, OffCalendar, Window }
 import ./events { Measure }
-import ./pace { ChosenPaces, Pace }
-import ./review { Assessment, Candidate, Evidence, Standing }
+import ./pace { ChosenPaces, Pace, pace_of }
+import ./review { Assessment, Candidate, Evidence, Standing, score_in }
+import ./rules { Case }
 import ./shop { Shop }
+import ./suppositions { are_paces, is_projected }
 import ./target { Tally, Target, Total }
 
 pub type ReviewCount = Int where 1 <= it <= 36
@@ -29,6 +31,20 @@ pub fn Lookahead.of(
   count: ReviewCount,
   chosen: ChosenPaces = ChosenPaces {},
 ) -> Lookahead fails OffCalendar {
+  claim if succeeds { are_paces(shop, today, chosen, result.paces) }
+  claim if succeeds {
+    result.reviews.size == count
+      and calendar.are_reviews_after(
+        shop.policy.reviews,
+        today,
+        result.reviews.map(shown => shown.date),
+      )
+  }
+
+  claim if succeeds {
+    every shown in result.reviews { is_projected(shop, today, result.paces, shown) }
+  }
+
   paces = paces_of(shop, chosen, today)
   reviews = calendar.reviews_after(shop.policy.reviews, today, count)
     .map(date => project(shop, paces, date, today))
@@ -36,13 +52,20 @@ pub fn Lookahead.of(
 }
 
 fn paces_of(shop: Shop, chosen: ChosenPaces, today: Date) -> List<Pace> {
-  Measure.all.filter(measure => shop.policy.rule(measure) is not none).map(measure => {
-    known = events.of_measure(shop.records, measure, shop.policy.reply_days, today)
-    Pace.of(measure, known, shop.records, chosen, today)
-  })
+  claim if succeeds { are_paces(shop, today, chosen, result) }
+
+  Measure.all
+    .filter(measure => shop.policy.rule(measure) is not none)
+    .map(measure => pace_of(shop, measure, chosen, today))
 }
 
 fn project(shop: Shop, paces: [Pace], date: Date, today: Date) -> Projection {
+  proved require paces.map(pace => pace.measure) == rules.judged_measures(shop.policy)
+
+  claim if succeeds {
+    result.date == date and is_projected(shop, today, paces, result)
+  }
+
   gathered = review.gather(shop, date, today)
   margins = List.filled_by(gathered.size, at => margin_for(gathered[at], paces[at], today))
   standing = review.standing_for(margins.map(margin => margin.assessment.grade))
@@ -50,7 +73,28 @@ fn project(shop: Shop, paces: [Pace], date: Date, today: Date) -> Projection {
 }
 
 fn margin_for(evidence: Evidence, pace: Pace, today: Date) -> Margin {
+  claim result.assessment.measure == evidence.measure and result.assessment.rule == evidence.rule
+  claim suppositions.has_exact_spare(result)
+  claim every case: Case {
+    if evidence.is_for(case) and case.as_of == today and case.measure == pace.measure {
+      suppositions.is_supposed(case, pace, result.assessment)
+    }
+  }
+
   candidates = evidence.candidates.map(candidate => if_all_goes_well(candidate, pace, today))
+  prove every case: Case {
+    if evidence.is_for(case) and case.as_of == today and case.measure == pace.measure {
+      review.scores_of(candidates) == suppositions.supposed_scores(case, pace)
+    }
+  } by {
+    prove every at, months in case.rule.window_months {
+      score_in(candidates[at]) == suppositions.supposed_score(case, pace, months)
+    } by {
+      window_is_supposed(case, pace, months, evidence.candidates[at].window)
+      prove score_in(evidence.candidates[at]) == case.score(months)
+    }
+  }
+
   assessment = review.assess(Evidence { ..evidence, candidates })
   if assessment.grade is not :meets_target { return Margin { assessment, spare: none } }
   Margin { assessment, spare: points_to_spare(assessment.tally, assessment.rule.badge) }
@@ -58,6 +102,10 @@ fn margin_for(evidence: Evidence, pace: Pace, today: Date) -> Margin {
 
 // Returns what a window would have once its open events and the new ones had all ended well.
 fn if_all_goes_well(candidate: Candidate, pace: Pace, today: Date) -> Candidate {
+  claim result.window == candidate.window
+  claim score_in(result)
+    == score_in(candidate).improved(pace.measure.best, pace.new_in(candidate.window, today))
+
   Candidate { window, tally, open } = candidate
   good = open + pace.new_in(window, today)
   count = Size.of(tally.count + good) else panic("that takes more records than fit in memory")
@@ -69,6 +117,11 @@ fn if_all_goes_well(candidate: Candidate, pace: Pace, today: Date) -> Candidate 
 fn points_to_spare(tally: Tally, line: Target) -> Total {
   require tally.meets(line)
 
+  claim result <= tally.points
+  claim every lost: Int {
+    target.reaches(tally.points - lost, tally.count, line) == (lost <= result)
+  }
+
   surplus = i128(tally.points) * line.denominator - i128(line.numerator) * tally.count
   Total(surplus / line.denominator)
 }
@@ -78,4 +131,11 @@ fn badge_spells(reviews: [Projection]) -> List<Spell> {
     .chunks_by(coming => coming.standing)
     .filter(run => run[0].standing is :badge)
     .map(run => Spell { first: run[0].date, last: run[run.size - 1].date })
+}
+
+proof fn window_is_supposed(case: Case, pace: Pace, months: Months, window: Window) {
+  require case.has_window(months, window)
+
+  claim suppositions.new_dates(pace, case.as_of, case.review).count(day => case.covers(months, day))
+    == pace.new_in(window, case.as_of)
 }

@@ -1,11 +1,10 @@
-import ./events
 import ./fixtures { day, on_time, rated, shipped, shop_of, unshipped }
 import ./records { Message, Order }
 
 const today = day("2026-06-15")
 
 fn pace_in(entered: Records, measure: Measure, chosen: ChosenPaces = ChosenPaces {}) -> Pace {
-  Pace.of(measure, events.of_measure(entered, measure, 1, today), entered, chosen, today)
+  pace_of(Shop { ..shop_of([]), records: entered }, measure, chosen, today)
 }
 
 fn placed_on(date: Str) -> Order { Order { placed: day(date), ship_by: day(date) } }
