@@ -2,6 +2,7 @@
 import random
 import time { Date }
 import ./calendar
+import ./come_true
 import ./events { Event, Measure }
 import ./fixtures { good_order }
 import ./lookahead { Lookahead }
@@ -337,6 +338,16 @@ test "if just the supposed events come and all go well, each real review is as s
           .map(margin => margin.assessment)
           .map(found => (found.measure, found.window, found.tally, found.grade))
     }
+  }
+}
+
+// A proof whose condition no shop could meet would say nothing.
+test "a shop where all went well meets the condition of the proof in come_true.stet" (seed: u64) {
+  asked = ahead_question(seed)
+  view = asked.ask()
+  entered = gone_well(asked, view)
+  claim every shown in view.reviews {
+    come_true.all_went_well(entered, asked.today, view.paces, shown)
   }
 }
 

@@ -62,7 +62,7 @@ spec fn is_same(found: Assessment, shown: Assessment) -> Bool {
   found.window == shown.window and found.tally == shown.tally and found.grade == shown.grade
 }
 
-spec fn all_went_well(entered: Shop, today: Date, paces: [Pace], shown: Projection) -> Bool {
+pub spec fn all_went_well(entered: Shop, today: Date, paces: [Pace], shown: Projection) -> Bool {
   shown.margins.size == paces.size and every at, margin in shown.margins {
     went_well(rules.case_of(entered, margin.assessment, shown.date, today), paces[at])
   }
