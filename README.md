@@ -3,7 +3,8 @@
 A library, with a small command, that folds orders, messages and ratings into a shop's badge or
 probation standing. It replays each monthly review, and shows which orders are hurting the shop,
 when they'll drop out of the count, and how many good ones would meet the target. It also warns when
-more good orders would cost the target, or bring probation.
+more good orders would cost the target, or bring probation, and it can look ahead to the coming
+reviews at the shop's usual pace.
 
     stet build
     tmp/main examples/potter.json --today 2027-01-08
@@ -31,8 +32,9 @@ Dispatch at the review of 2027-02-01
 ```
 
 Leave out `--today` to use the local date. `--review 2027-04-01` forecasts the first coming review
-on or after that day, in place of the next one. The command changes no files. It exits with 2 for a
-wrong option, and with 1 for any other failure.
+on or after that day, in place of the next one. `--ahead 3` adds the next three reviews
+[at your pace](#looking-ahead). The command changes no files. It exits with 2 for a wrong option, and
+with 1 for any other failure.
 
 ## The shop's file
 
@@ -107,6 +109,44 @@ number is followed by a larger one that isn't, there's a warning for that line:
 - Both count only new events, while the number needed includes the open ones.
 - There are no warnings once the review's windows have closed.
 
+## Looking ahead
+
+The forecast supposes that no more orders come. `--ahead N`, from 1 to 36, ends the report with the
+next N reviews after today, whatever `--review` says, as they'd be if you kept up your pace:
+
+```text
+Looking ahead, if all goes well
+  Pace: 28 orders in 72 days, 6 conversations in 72 days, 6 ratings in 72 days
+  2027-02-01: badge
+    Dispatch: 35/36 (97.2%) over 3 months, on target, 0 slips to spare
+    Replies: 7/7 (100.0%) over 3 months, on target, 0 slips to spare
+    Ratings: 4.85 from 7 over 3 months, on target, 0 stars to spare
+  2027-03-01: badge
+    Dispatch: 34/35 (97.1%) over 3 months, on target, 0 slips to spare
+    Replies: 8/8 (100.0%) over 3 months, on target, 0 slips to spare
+    Ratings: 4.85 from 7 over 3 months, on target, 0 stars to spare
+  Badge: 2027-02-01 to 2027-03-01
+```
+
+- **The pace.** Each judged measure has its own. The days run from your earliest order or message
+  through today, but are at least 30 and at most 90. The count is of the measure's events, good, bad
+  or open, that belong to those days.
+- **Setting it.** `--orders K`, `--conversations K` and `--ratings K` each set one pace to K in 30
+  days, from 0 to 1000000. They need `--ahead`. One for a measure that has no rule is ignored.
+- **What's supposed.** Every open event ends well, and mistakes stay mistakes. New on-time orders,
+  prompt answers and five-star ratings come evenly: at C in D days, the k-th belongs to the day
+  k × D / C days after today, rounded up. Each review then goes by all of the usual rules.
+- **Orders in hand** are part of the pace. Those that count and are due after today, shipped or not,
+  keep their own dates, and that many of the first new ones are left out.
+- **To spare.** A measure that's on target says how many of its good events, past or to come, could
+  be late instead with the target still met at that review. For ratings it's the stars that could be
+  lost in all.
+- **The last line** lists the reviews with the badge, and joins those that come in a row.
+
+Real orders come unevenly, so a real review may count more or fewer, or even use another window.
+And the spare isn't a new allowance for each month: one slip uses up the spare at every review that
+counts it.
+
 ## Limits
 
 - The number needed is the smallest, and assumes no new mistakes. An open order that goes wrong can
@@ -120,7 +160,8 @@ number is followed by a larger one that isn't, there's a warning for that line:
 
 ## The library
 
-`Outlook.of` in [src/outlook.stet](src/outlook.stet) returns all of the report as plain data. Only
+`Outlook.of` in [src/outlook.stet](src/outlook.stet) returns the report as plain data, and
+`Lookahead.of` in [src/lookahead.stet](src/lookahead.stet) returns the section that looks ahead. Only
 src/main.stet reads a file or the clock. [badge_outlook.stet](badge_outlook.stet) lists what another
 project can import, once it has run `stet add THIS_FOLDER pottery/badge_outlook` (any scope will do):
 
@@ -135,6 +176,9 @@ pub fn is_on_course(shop_json: [u8], today: Date) -> Bool {
 
 A `Shop` can also be built directly, from a `Policy` and `Records`. Each prospect has its
 warnings in `probation_warning` and `badge_warning`.
+
+`Lookahead.of(shop, today, 3)` gives the `paces`, the next three `reviews` and the `badge_spells`.
+To set a pace, add an argument such as `ChosenPaces { orders: 5 }`.
 
 ## What's proved, and what's tested
 
@@ -166,26 +210,44 @@ Proved of what `Outlook.of` returns, for every shop, day and review:
   at which it's too old, and it stays too old for that window and any shorter one.
 - Every mistake that a coming review could count, in any window, is listed.
 
+Proved of what `Lookahead.of` returns, for every shop, day and pace:
+- The reviews are the next N after today, and each judged measure has the pace that's described above.
+- Each review has the window, the score, the grades and the standing that the usual rules give, once
+  the open events have ended well and the supposed ones have come.
+- If the later records bring just the supposed events, with no new mistake, no known order canceled
+  and no rating changed, the real review in the history has the window, the score, the grades and the
+  standing that were shown.
+- A measure has something to spare just when it's on target. Taking up to that many slips or stars
+  from its score keeps the target, and taking any more misses it.
+
 It's also proved that a target such as `97.5%`, `4.85` or `2/3` is read as just that fraction, that
 it's accepted if it's well formed and both of its terms fit in an Int, and that the project's own code
-can't overflow or index out of range.
+can't overflow or index out of range. One count is checked on every call instead: that a window's
+supposed events fit in a score. Only hundreds of billions of records could fail that.
 
-The claims measure the code against [src/verdicts.stet](src/verdicts.stet) and
-[src/rules.stet](src/rules.stet), which state the counting rules a second time. So a change to a rule
-has to be made in both places. [src/harms.stet](src/harms.stet) has what no rule may ever allow.
+The claims measure the code against [src/verdicts.stet](src/verdicts.stet),
+[src/rules.stet](src/rules.stet) and [src/suppositions.stet](src/suppositions.stet), which state the
+rules a second time. So a change to a rule has to be made in both places.
+[src/harms.stet](src/harms.stet) has what no rule may ever allow, and
+[src/come_true.stet](src/come_true.stet) compares the reviews ahead with the real ones.
 
 Only tested:
-- That there's an outlook at all, and not an error about the calendar's ends.
+- That there's an outlook or a look ahead at all, and not an error about the calendar's ends.
 - That the list of open events is right, that the mistakes behind today's standing are listed even
   when they can't count again, the order of both lists, and the due and sent dates shown in them.
 - That entering good orders and finishing open ones changes the real review's score by just what
   the numbers and the warnings suppose. The proofs add them to each window's score.
 - That there's still a warning if the number needed was reached on dates that only a wider window has.
-- That a policy's huge numbers don't slow the warnings.
-- Reading the file, up to a target's text, and writing the report.
+- That making real events late, or lowering real ratings, takes just that much from a review's score
+  and leaves its window alone. The proof of the spare takes it from the score.
+- Which reviews the last line of the look ahead lists and joins, and the hurting events that the
+  library gives for a review ahead.
+- That a policy's huge numbers don't slow the warnings, and that a huge pace doesn't slow a run.
+- Reading the options and the file, up to a target's text, and writing the report.
 
 Besides examples, the tests ask about random shops on random schedules, days and reviews. They compare
 the answers with a plain model and with the report, and replay later reviews to see each mistake drop
 out. They also take the advice, by finishing open events and entering new ones across the stated
-dates, and then hold the real review. They do that with each warning's numbers too. A script runs ten
-years and 60,000 orders, which takes about a second, and another calls the library from a new project.
+dates, and then hold the real review. They do that with each warning's numbers too, and with the
+supposed events and what's to spare. A script runs ten years and 60,000 orders, which takes about a
+second even with 36 reviews ahead, and another calls the library from a new project.
