@@ -18,7 +18,7 @@ table title(measure: Measure) -> Str {
 table what_counts(measure: Measure) -> Str {
   :dispatch => "orders due"
   :replies  => "conversations begun"
-  :ratings  => "ratings first given"
+  :ratings  => "ratings given"
 }
 
 table good_one(measure: Measure) -> Str {
@@ -262,7 +262,7 @@ fn event_text(event: Event, unsent: Str = "not sent") -> Text {
     :on_time => "on time"
     :late(due, some(done)) => "due {due}, sent {done}"
     :late(due, none) => "due {due}, {unsent}"
-    :rated(stars) => "{stars.with_noun("star")}, first rated {event.date}"
+    :rated(stars) => "{stars.with_noun("star")}, rated {event.date}"
   }
 
   "{source_text(event.source)}, {detail}"

@@ -82,7 +82,7 @@ test "ratings that can't be mended in time" {
   expect text.contains("So far: 4.66 from 3, below target (target 4.8)\n")
   expect text.contains("2 more five-star ratings, but it's too late for this review\n")
   expect text.contains(
-    "Not mature yet: order 3, 1 star, first rated 2026-05-19\n    Drops out on 2026-10-01\n"
+    "Not mature yet: order 3, 1 star, rated 2026-05-19\n    Drops out on 2026-10-01\n"
   )
 }
 
@@ -108,10 +108,10 @@ test "ratings and replies that can still be mended" {
         Drops out on 2026-07-01
 
     Ratings at the review of 2026-06-01
-      Counts ratings first given from 2026-02-26 to 2026-05-28 (3 months)
+      Counts ratings given from 2026-02-26 to 2026-05-28 (3 months)
       So far: 4.00 from 1, below target (target 4.5)
       To meet the target: 1 more five-star rating, given from 2026-02-26 to 2026-05-28
-      Hurting: order 0, 4 stars, first rated 2026-05-10
+      Hurting: order 0, 4 stars, rated 2026-05-10
         Drops out on 2026-09-01
 
     """

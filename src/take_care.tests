@@ -132,10 +132,10 @@ test "five-star ratings can cost the target, until the windows close" {
     * The window was widened for low volume.
 
     Ratings at the review of 2026-07-01
-      Counts ratings first given from 2026-03-29 to 2026-06-27 (widened to 3 months)
+      Counts ratings given from 2026-03-29 to 2026-06-27 (widened to 3 months)
       So far: 4.80 from 10, on target (target 4.8)
       Take care: 3 new five-star ratings would give 4.50 from 4 over 1 month, below target; 9 or more would meet it
-      Hurting: order b1, 3 stars, first rated 2026-06-05
+      Hurting: order b1, 3 stars, rated 2026-06-05
         Drops out on 2026-08-01, or 2026-10-01 if the window is widened to 3 months
 
     """
@@ -148,9 +148,9 @@ test "five-star ratings can cost the target, until the windows close" {
     * The window was widened for low volume.
 
     Ratings at the review of 2026-07-01
-      Counts ratings first given from 2026-03-29 to 2026-06-27 (widened to 3 months)
+      Counts ratings given from 2026-03-29 to 2026-06-27 (widened to 3 months)
       So far: 4.80 from 10, on target (target 4.8)
-      Hurting: order b1, 3 stars, first rated 2026-06-05
+      Hurting: order b1, 3 stars, rated 2026-06-05
         Drops out on 2026-08-01, or 2026-10-01 if the window is widened to 3 months
 
     """
