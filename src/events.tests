@@ -68,7 +68,7 @@ test "an inquiry counts in replies alone" {
   expect of_measure(shop, each(:dispatch, :ratings), replies_within(2), day("2026-04-01")) == []
 }
 
-test "a changed rating counts once, with its first date and its latest stars" {
+test "a changed rating counts once, with the date and the stars of its latest" {
   ratings: List<Rating> = [
     Rating { given: day("2026-04-05"), stars: 5 },
     Rating { given: day("2026-04-05"), stars: 4 },
@@ -78,7 +78,7 @@ test "a changed rating counts once, with its first date and its latest stars" {
   order = Order { ..unshipped("2026-03-10"), ratings }
   expect judged(:ratings, order, "2026-03-09") == []
   expect judged(:ratings, order, "2026-04-04") == [(due, :rated(2))]
-  expect judged(:ratings, order, "2026-04-05") == [(due, :rated(4))]
+  expect judged(:ratings, order, "2026-04-05") == [(day("2026-04-05"), :rated(4))]
 }
 
 test "a reply that would be due after the calendar ends is reported" {

@@ -74,7 +74,8 @@ spec fn times_in(judged: [Verdict], id: Text) -> Int {
   judged.count(verdict => verdict.source == :order(id))
 }
 
-// An order keeps its date from one review to the next, so one that has dropped out stays out.
+// A parcel or a conversation keeps its date from one review to the next, and so does a rating until
+// it's changed.
 pub proof fn no_date_moves(
   id: Text,
   order: Order,
@@ -83,9 +84,12 @@ pub proof fn no_date_moves(
   sooner: Date,
   later: Date,
 ) {
+  require measure is not :ratings
+    or every rating in order.ratings { (rating.given <= sooner) == (rating.given <= later) }
+
   claim if verdicts.on_order(:order(id), order, measure, terms, sooner) is some(before)
       and verdicts.on_order(:order(id), order, measure, terms, later) is some(after) {
-    before.date == after.date
+    before.date == after.date and before.ages_from() == after.ages_from()
   }
 }
 
@@ -180,7 +184,7 @@ spec fn has_come(messages: [Message], today: Date) -> Bool {
 }
 
 spec fn judged_in(case: Case, months: Months, judged: [Verdict]) -> Int {
-  judged.count(verdict => case.covers(months, verdict.date))
+  judged.count(verdict => case.counts(months, verdict))
 }
 
 spec fn open_in(case: Case, months: Months, open: [Date]) -> Int {
@@ -217,8 +221,8 @@ proof fn order_stays(case: Case, months: Months, source: Source, order: Order) {
 
   require case.as_of <= case.review, has_no_news(order, case.as_of)
 
-  claim Int(later is some(verdict) and case.covers(months, verdict.date))
-      == Int(now is some(verdict) and case.covers(months, verdict.date))
+  claim Int(later is some(verdict) and case.counts(months, verdict))
+      == Int(now is some(verdict) and case.counts(months, verdict))
         + Int(open is some(day) and case.covers(months, day)) by {
     cases case.measure
   }

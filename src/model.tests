@@ -5,7 +5,7 @@ import ./events { Measure, Source }
 import ./fixtures { day, good_order }
 import ./outlook { Need, Outlook }
 import ./pace { Pace }
-import ./policy { Rule }
+import ./policy { Policy, Rule }
 import ./records { Message, Order, Rating }
 import ./review { Assessment, Grade, Standing }
 import ./samples {
@@ -19,7 +19,10 @@ import ./warnings { Stake, Warning }
 const settled = day("2026-06-22")
 const july = day("2026-07-01")
 
-data Result { source: Source, date: Date, points: Int }
+// `listed` is the day of the first low rating that the seller was shown, if this one is low too.
+data Result { source: Source, date: Date, points: Int, listed: Date? = none }
+
+fn Result.oldest_day(self) -> Date { @listed else @date }
 
 fn model_reply(source: Source, messages: [Message], allowed: Int, as_of: Date) -> Result? {
   date = (try messages.min_by(message => message.received)).received
@@ -41,12 +44,19 @@ fn model_dispatch(source: Source, order: Order, as_of: Date) -> Result? {
   if date < as_of { Result { source, date, points: 0 } } else { none }
 }
 
-fn model_rating(source: Source, order: Order, as_of: Date) -> Result? {
-  var found: Result? = none
+fn model_rating(source: Source, order: Order, terms: Policy, as_of: Date) -> Result? {
+  rule = try terms.ratings
+  var found: Result? = none, listed: Date? = none
   for date in order.placed.through(as_of) {
-    for rating in order.ratings.filter(rating => rating.given == date) {
-      found = Result { source, date: found?.date else date, points: rating.stars }
-    }
+    rating = order.ratings.last_where(rating => rating.given == date) else continue
+    fresh = Result { source, date, points: rating.stars }
+    is_low = is_below([fresh], rule.badge)
+    is_shown = rule.window_months.any(months => {
+      months_before(terms.reviews[0], months) <= plus(date, rule.wait_days)
+    })
+
+    if is_low and is_shown and listed is none { listed = date }
+    found = if is_low { Result { ..fresh, listed } } else { fresh }
   }
 
   found
@@ -58,7 +68,7 @@ fn model_results(entered: Shop, measure: Measure, as_of: Date) -> List<Result> {
   var results = entered.records.orders.filter_map((id, order) => match measure {
     :dispatch => model_dispatch(:order(id), order, as_of)
     :replies => model_reply(:order(id), order.messages, allowed, as_of)
-    :ratings => model_rating(:order(id), order, as_of)
+    :ratings => model_rating(:order(id), order, entered.policy, as_of)
   })
 
   if measure is :replies {
@@ -111,6 +121,10 @@ fn model_covers(entered: Shop, found: Assessment, date: Date, months: Int, dated
   months_before(date, months) <= mature and mature < date
 }
 
+fn model_counts(entered: Shop, found: Assessment, date: Date, months: Int, one: Result) -> Bool {
+  [one.date, one.oldest_day()].all(dated => model_covers(entered, found, date, months, dated))
+}
+
 fn is_below(results: [Result], line: target.Target) -> Bool {
   results.sum(one => one.points * line.denominator - line.numerator) < 0
 }
@@ -132,7 +146,7 @@ fn check_review(entered: Shop, date: Date, as_of: Date, standing: Standing, all:
     open = model_open(entered, found.measure, as_of)
     var counted = List<Result>(), volume = 0, months_used = 0
     for months in rule.window_months {
-      counted = judged.filter(one => model_covers(entered, found, date, months, one.date))
+      counted = judged.filter(one => model_counts(entered, found, date, months, one))
       volume =
         counted.size + open.count(((_, dated)) => model_covers(entered, found, date, months, dated))
       months_used = months
@@ -251,7 +265,7 @@ fn model_trials(asked: Question, date: Date, found: Assessment) -> List<Trial> {
   judged = model_results(asked.shop, found.measure, asked.today)
   still_open = model_open(asked.shop, found.measure, asked.today)
   windows = found.rule.window_months.map(months => {
-    counted = judged.filter(one => model_covers(asked.shop, found, date, months, one.date))
+    counted = judged.filter(one => model_counts(asked.shop, found, date, months, one))
     open = still_open.count(((_, dated)) => model_covers(asked.shop, found, date, months, dated))
     points = counted.sum(one => one.points) + open * best
     Trial { months, open, count: counted.size + open, points }
@@ -323,20 +337,23 @@ test "every mistake that can still count is listed, and drops out on its date" (
     expected = model_results(asked.shop, found.measure, asked.today)
       .filter(one => is_below([one], found.rule.badge))
       .filter(
-        one => one.date >= latest.first or later.any(held => {
-          widths.any(months => plus(one.date, wait) >= months_before(held.date, months))
+        one => one.oldest_day() >= latest.first or later.any(held => {
+          widths.any(months => plus(one.oldest_day(), wait) >= months_before(held.date, months))
         })
       )
       .sorted_by(one => one.date)
     expect prospect.mistakes.map(mistake => mistake.event.source) == expected.map(one => one.source)
 
-    for mistake in prospect.mistakes {
+    for position, mistake in prospect.mistakes {
+      oldest_day = expected[position].oldest_day()
+      expect mistake.event.date == expected[position].date
       expect (mistake.effect is :counted) == found.hurting.has(mistake.event)
-      expect (mistake.effect is :not_mature) == (mistake.event.date > found.window.last)
+      expect (mistake.effect is :not_mature)
+        == (mistake.event.date > found.window.last and oldest_day >= found.window.first)
       expect mistake.drop_outs.map(drop_out => drop_out.months) == widths
       for drop_out in mistake.drop_outs {
         gone = later.first_where(held => {
-          plus(mistake.event.date, wait) < months_before(held.date, drop_out.months)
+          plus(oldest_day, wait) < months_before(held.date, drop_out.months)
         })
 
         expect drop_out.review == gone?.date
