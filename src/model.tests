@@ -367,6 +367,39 @@ test "every mistake that can still count is listed, and drops out on its date" (
   }
 }
 
+test "no later rating brings an order back, once it was to drop out of a window" (seed: u64) {
+  var rng = random.new(seed)
+  for _ in 0..10 {
+    asked = random_question(u64(rng.below(1 << 48)))
+    history = review.replay(asked.shop, day("2027-03-31"))
+    for at, prospect in asked.ask().forecast.prospects {
+      for mistake in prospect.mistakes {
+        for stated in mistake.drop_outs {
+          for held in history.filter(held => held.date >= stated.review) {
+            found = held.assessments[at]
+            is_back = found.hurting.any(event => event.source == mistake.event.source)
+            expect not is_back or found.window.months > stated.months
+          }
+        }
+      }
+    }
+  }
+}
+
+test "a change of rating alters no review or forecast from before its day" (seed: u64) {
+  asked = random_question(seed)
+  var changed = copy asked, rng = random.new(seed)
+  for _, edit order in changed.shop.records.orders {
+    given = max(order.placed, plus(asked.today, 1 + rng.below(3)))
+    rating = Rating { given, stars: 1 + rng.below(5) }
+    order = Order { ..order, ratings: [rating] + order.ratings }
+  }
+
+  expect changed.ask() == asked.ask()
+  expect review.replay(changed.shop, day("2027-03-31")).filter(held => held.date <= asked.today)
+    == asked.ask().history
+}
+
 fn model_pace(asked: AheadQuestion, measure: Measure) -> Pace {
   AheadQuestion { shop: entered, today, chosen, .. } = asked
   dates = model_results(entered, measure, today).map(one => one.date)

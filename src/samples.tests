@@ -114,8 +114,22 @@ fn add_rush(edit rng: random.Rng, edit entered: Shop, today: Date) {
   }
 }
 
-// Varies what `random_shop` holds fixed: the schedule, the time for a reply, and which rules and
-// lines there are.
+// Has some buyers rate again, up to months later. Their ratings may be listed in any order.
+fn change_ratings(edit rng: random.Rng, edit entered: Shop) {
+  for _, edit order in entered.records.orders {
+    for _ in 0..rng.below(3) {
+      rating = Rating { given: plus(order.placed, rng.below(200)), stars: min(1 + rng.below(8), 5) }
+      ratings = order.ratings + [rating]
+      order = Order {
+        ..order,
+        ratings: if rng.below(2) == 0 { ratings } else { ratings.reversed() },
+      }
+    }
+  }
+}
+
+// Varies what `random_shop` holds fixed: the schedule, the time for a reply, which rules and lines
+// there are, and how long a buyer takes to change a rating.
 pub fn random_question(seed: u64) -> Question {
   var entered = random_shop(seed), rng = random.new(~seed)
   entered.policy.reviews = random_schedule(edit rng)
@@ -138,6 +152,7 @@ pub fn random_question(seed: u64) -> Question {
 
   not_before = if rng.below(2) == 0 { none } else { plus(today, rng.below(120) - 10) }
   if rng.below(3) == 0 { add_rush(edit rng, edit entered, today) }
+  if rng.below(2) == 0 { change_ratings(edit rng, edit entered) }
   Question { shop: entered, today, not_before }
 }
 
