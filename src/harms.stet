@@ -5,7 +5,7 @@ import ./calendar { Months }
 import ./events { Event, Measure, Source, missed_every_date }
 import ./outlook { Need, Outlook, Prospect }
 import ./policy { Policy }
-import ./records { Message, Order, Records }
+import ./records { Message, Order, Rating, Records }
 import ./recovery { Goal }
 import ./review { Assessment }
 import ./rules { Case, Score }
@@ -90,6 +90,64 @@ pub proof fn no_date_moves(
   claim if verdicts.on_order(:order(id), order, measure, terms, sooner) is some(before)
       and verdicts.on_order(:order(id), order, measure, terms, later) is some(after) {
     before.date == after.date and before.ages_from() == after.ages_from()
+  }
+}
+
+// However often a buyer rates an order again, a low rating drops out with the first one that a
+// review could count. So one that has dropped out stays out.
+pub proof fn no_low_rating_returns(
+  source: Source,
+  ratings: [Rating],
+  terms: Policy,
+  sooner: Date,
+  later: Date,
+) {
+  require sooner <= later
+
+  claim if terms.ratings is some(rule)
+      and verdicts.on_rating(source, ratings, terms, sooner) is some(before)
+      and verdicts.on_rating(source, ratings, terms, later) is some(after)
+      and not target.reaches(before.points, 1, rule.badge)
+      and not target.reaches(after.points, 1, rule.badge)
+      and any months in rule.window_months {
+        not calendar.is_too_old(before.date, terms.reviews[0], months, rule.wait_days)
+      } {
+    after.ages_from() == before.ages_from()
+  }
+}
+
+// An order that was rated once has those stars, and no other day than that one.
+pub proof fn one_rating_is_as_given(source: Source, rating: Rating, terms: Policy, as_of: Date) {
+  claim verdicts.on_rating(source, [rating], terms, as_of)
+    == if as_of < rating.given {
+      none
+    } else {
+      Verdict { source, date: rating.given, points: rating.stars }
+    }
+}
+
+// A review finds the same in an order, whatever ratings come after its day.
+pub proof fn no_change_reaches_back(
+  source: Source,
+  ratings: [Rating],
+  terms: Policy,
+  review: Date,
+) {
+  spec by_then = ratings.filter(rating => rating.given <= review)
+  claim verdicts.on_rating(source, ratings, terms, review)
+    == verdicts.on_rating(source, by_then, terms, review)
+
+  spec days = ratings.map(rating => rating.given).filter(day => day <= review)
+  prove identical(days, by_then.map(rating => rating.given).filter(day => day <= review))
+  prove every day in days {
+    verdicts.stars_on(ratings, day) == verdicts.stars_on(by_then, day)
+  }
+
+  if days.max() is some(date) {
+    prove identical(
+      days.filter(day => day < date and verdicts.was_listed(ratings, terms, day)),
+      days.filter(day => day < date and verdicts.was_listed(by_then, terms, day)),
+    )
   }
 }
 
