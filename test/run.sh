@@ -34,6 +34,19 @@ expect_line 'Pace: 1500 orders in 90 days, 1500 conversations in 90 days, 1500 r
 expect_line 'Dispatch: 1533/1683 (91.0%) over 3 months, below target'
 expect_line 'Badge: 2027-03-01 to 2029-12-01'
 
+# Every order is rated again, and the first one's buyer changed their mind 50,000 times in a day.
+awk '{
+  sub(/"stars": 5}/, "\"stars\": 5}, {\"given\": \"2026-12-15\", \"stars\": 5}")
+  if (!sub(/^"0": /, "")) { print; next }
+  sub(/]}$/, "")
+  printf "\"0\": %s", $0
+  for (n = 0; n < 50000; n++) printf ", {\"given\": \"2017-01-13\", \"stars\": %d}", 1 + n % 5
+  print ", {\"given\": \"2017-01-14\", \"stars\": 1}]}"
+}' large.json > changed.json
+"$PROGRAM" changed.json --today 2026-12-20 --ahead 36 > out
+expect_line 'So far: 5.00 from 60000, on target'
+expect_line '60000 ratings in 90 days'
+
 # At the largest pace, nearly a hundred billion orders come before this review.
 echo '{"policy": {"reviews": ["9996-01-01"], "dispatch": {"badge": "99%", "window_months": [100000]}}}' > far.json
 "$PROGRAM" far.json --today 2026-12-20 --ahead 36 --orders 1000000 > out
