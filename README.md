@@ -64,7 +64,7 @@ is the same day, and the default is 1.
 | `window_months` | How far a review looks back, and then any wider windows | required |
 | `widen_below` | A window with fewer events gives way to the next | required with several windows |
 | `minimum` | With fewer events, the measure earns neither the badge nor probation | 1 |
-| `wait_days` | How many more days an event needs to mature, after its deadline or its first rating | 0 |
+| `wait_days` | How many more days an event needs to mature, after its deadline or its latest rating | 0 |
 
 The badge needs every measure to meet its target. One measure below its line is enough for probation.
 
@@ -79,8 +79,15 @@ messages for each conversation that has no order.
   that was canceled by then isn't counted, and one that was canceled later is late.
 - **Replies.** A conversation belongs to the day of its first message, and is judged once, by its
   first answer.
-- **Ratings.** An order has its latest stars, and belongs to the day that it was first rated. It's
-  listed as hurting if it's below the badge's target.
+- **Ratings.** An order has its latest stars, and belongs to the day of its latest rating, even if
+  the stars are the same. Of two on one day, the one that's listed last holds. It's listed as hurting
+  if it's below the badge's target.
+- **A changed rating** counts as a fresh one. It matures afresh, and while it waits the order has no
+  rating in the score. Reviews from before the change stay as they were.
+- **A mistake never comes back.** Once an order has been listed for a low rating, any later low one
+  keeps the same drop-out dates. So two stars from August that become five in December count in
+  January, and so does an old five that's lowered. But two stars that have dropped out stay out if
+  they become three.
 - **Maturity.** An event counts once the day of its deadline or rating, and `wait_days` more, have
   ended. Good ones wait as long as bad ones, and the window moves back to match.
 - **The forecast** uses only what's known today. Open orders and messages aren't in the score yet.
@@ -151,6 +158,8 @@ counts it.
 
 - The number needed is the smallest, and assumes no new mistakes. An open order that goes wrong can
   spoil it, and a warning's numbers too.
+- The numbers needed, the warnings and the stars to spare suppose that no rating is changed. A change
+  takes the rating off its old day, so it can also alter a review's count or its window.
 - An order's latest agreed date holds at every review. A marketplace that doesn't reopen its reviews
   for a later extension may have been harsher than the replay.
 - A window is counted back from its own review, so two may overlap. With reviews at the month's end,
@@ -175,7 +184,9 @@ pub fn is_on_course(shop_json: [u8], today: Date) -> Bool {
 ```
 
 A `Shop` can also be built directly, from a `Policy` and `Records`. Each prospect has its
-warnings in `probation_warning` and `badge_warning`.
+warnings in `probation_warning` and `badge_warning`. A rating's `Event` has the day of its latest
+rating in `date`. If it keeps an earlier low rating's drop-out dates, that one's day is in
+`first_listed`.
 
 `Lookahead.of(shop, today, 3)` gives the `paces`, the next three `reviews` and the `badge_spells`.
 To set a pace, add an argument such as `ChosenPaces { orders: 5 }`.
@@ -209,6 +220,10 @@ Proved of what `Outlook.of` returns, for every shop, day and review:
 - Each mistake that's listed is a real one. Its drop-out date for a window is the first coming review
   at which it's too old, and it stays too old for that window and any shorter one.
 - Every mistake that a coming review could count, in any window, is listed.
+- An order that was rated once counts with those stars and that day. What a review finds in an order
+  doesn't depend on the ratings from after its day.
+- If a low rating isn't too old for every window of the first review, any later low rating of that
+  order drops out when it does.
 
 Proved of what `Lookahead.of` returns, for every shop, day and pace:
 - The reviews are the next N after today, and each judged measure has the pace that's described above.
@@ -235,19 +250,23 @@ Only tested:
 - That there's an outlook or a look ahead at all, and not an error about the calendar's ends.
 - That the list of open events is right, that the mistakes behind today's standing are listed even
   when they can't count again, the order of both lists, and the due and sent dates shown in them.
+- That a rating that's too old for every window of the first review is never listed, and so is never
+  given a drop-out date to keep.
 - That entering good orders and finishing open ones changes the real review's score by just what
   the numbers and the warnings suppose. The proofs add them to each window's score.
 - That there's still a warning if the number needed was reached on dates that only a wider window has.
-- That making real events late, or lowering real ratings, takes just that much from a review's score
-  and leaves its window alone. The proof of the spare takes it from the score.
+- That making real events late, or giving real ratings fewer stars on the same day, takes just that
+  much from a review's score and leaves its window alone. The proof of the spare takes it from the
+  score.
 - Which reviews the last line of the look ahead lists and joins, and the hurting events that the
   library gives for a review ahead.
 - That a policy's huge numbers don't slow the warnings, and that a huge pace doesn't slow a run.
 - Reading the options and the file, up to a target's text, and writing the report.
 
-Besides examples, the tests ask about random shops on random schedules, days and reviews. They compare
-the answers with a plain model and with the report, and replay later reviews to see each mistake drop
-out. They also take the advice, by finishing open events and entering new ones across the stated
-dates, and then hold the real review. They do that with each warning's numbers too, and with the
-supposed events and what's to spare. A script runs ten years and 60,000 orders, which takes about a
-second even with 36 reviews ahead, and another calls the library from a new project.
+Besides examples, the tests ask about random shops on random schedules, days and reviews. They
+compare the answers with a plain model and with the report, and replay later reviews to see each
+mistake drop out and stay out, however its rating is changed. They also take the advice, by
+finishing open events and entering new ones across the stated dates, and then hold the real review.
+They do that with each warning's numbers too, and with the supposed events and what's to spare. A
+script runs ten years and 60,000 orders, which takes about a second even with 36 reviews ahead, and
+another calls the library from a new project.
