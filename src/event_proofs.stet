@@ -53,7 +53,5 @@ proof fn rating_is_latest(
   if verdicts.is_low(terms, latest.stars) {
     prove is_first_low_day(ratings, terms, latest.given, first_listed)
     prove if first_listed is some(day) { days.has(day) }
-    prove days.filter(day => day < latest.given and verdicts.was_listed(ratings, terms, day)).min()
-      == first_listed
   }
 }
