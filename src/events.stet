@@ -87,6 +87,7 @@ pub fn of_measure(records: Records, measure: Measure, terms: Policy, as_of: Date
 
   reply_days = terms.reply_days
   var events = List<Event>()
+  events.reserve(records.orders.size)
   for id, order in records.orders {
     invariant every other: Text {
       events.count(event => event.source == :order(other)) <= Int(not _rest.has(other))
