@@ -193,51 +193,57 @@ To set a pace, add an argument such as `ChosenPaces { orders: 5 }`.
 
 ## What's proved, and what's tested
 
-Proved of what `Outlook.of` returns, for every shop, day and review:
+Proved of the history and the forecast (`Outlook.of`), for every shop, day and review:
 - The history has every review so far, and the forecast is of the review that was asked for.
 - Each review has the window, the score, the hurting events and the grades that the records call
-  for, by the rules above. Scores are compared with both lines as exact fractions. The standing is
-  the badge, or probation, just when the grades say so.
-- An order counts at most once in each score. A parcel is held against the shop only once every
-  agreed date has gone by without its leaving.
+  for, by the rules above. Scores are compared with the target and the probation line as exact
+  fractions. The standing follows from the grades.
+- An order counts at most once in each score. A parcel is held against the shop only if it missed
+  every agreed date.
 - Unless an order, an extension, a message, a rating or a cancellation comes first, the review will
   find just as many events in each window as the forecast allowed for, however the open ones end.
-- With the open ones first and no new mistakes, the stated number of good orders meets the target in
-  that review's real windows, and no smaller number does, even where they'd shorten the window. The
-  stated dates are exactly those of the window that the review would then use. If it says that no
-  number would do, none would.
-- Once the windows have closed, the number asks only for messages that are still open. "Too late for
-  this review" is said just when no number of those would do, though new ones would have.
-- Until the windows close, there's a warning for a line just when a safe number of new good events
-  is followed by an unsafe one. Its first number is the smallest such, and it has the window, the
-  score and the open events that go with that number. Its last number is the smallest from which
-  every number is safe, and if it has none, every number from the first on fails. After the windows
-  close there are no warnings.
-- If a measure is on target or reaches the number needed, and its open events end well, a number of
-  new good ones in the shortest window can only miss the target if it's a warning's first number or
-  more, and less than its last. The same goes for probation, if the forecast didn't show it or the
-  number to avoid it is reached.
-- Each mistake that's listed is a real one. Its drop-out date for a window is the first coming review
-  at which it's too old, and it stays too old for that window and any shorter one.
-- Every mistake that a coming review could count, in any window, is listed.
+- The number of good orders needed, counting open ones first, is the smallest that meets the target,
+  even where they'd shorten the window. Its dates are those of the window that the review would then
+  use. If it says that no number would do, none would.
+- Once the windows have closed, the number asks only for answers to messages that are still open.
+  It's "too late for this review" just when those wouldn't be enough, though new ones would have been.
+- There's a warning just when the windows haven't closed, and a safe number of new good events is
+  followed by an unsafe one. Its numbers, window and score are
+  [as described above](#when-more-good-orders-would-hurt).
+- Once a measure is on target or has the number needed, more good events in the shortest window never
+  cost the target unless a warning covers that many. The same goes for staying off probation.
+- Each listed mistake is a real one, and every known mistake that a coming review could count is
+  listed. Its drop-out date for a window is the first coming review at which it's too old, and it
+  stays too old for that window and any shorter one.
 - An order that was rated once counts with those stars and that day. What a review finds in an order
-  doesn't depend on the ratings from after its day.
-- If a low rating isn't too old for every window of the first review, any later low rating of that
-  order drops out when it does.
+  doesn't depend on ratings given after the review.
+- A low rating that follows an earlier low one on the same order drops out with the earlier one, even
+  if a five came between. So it may never count, which [REVIEWS.md](REVIEWS.md) reports as a bug. The
+  earlier one is ignored if it was replaced on the same day, or was too old for the first review's
+  widest window.
 
-Proved of what `Lookahead.of` returns, for every shop, day and pace:
+Proved of looking ahead (`Lookahead.of`), for every shop, day and pace:
 - The reviews are the next N after today, and each judged measure has the pace that's described above.
 - Each review has the window, the score, the grades and the standing that the usual rules give, once
   the open events have ended well and the supposed ones have come.
-- If the later records bring just the supposed events, with no new mistake, no known order canceled
-  and no rating changed, the real review in the history has the window, the score, the grades and the
+- If just the supposed events come, the real review has the window, the score, the grades and the
   standing that were shown.
 - A measure has something to spare just when it's on target. Taking up to that many slips or stars
   from its score keeps the target, and taking any more misses it.
 
+Both lists have these limits:
+- What's proved of a coming review supposes that no known order is later extended or canceled, and
+  that no rating is changed. An extension can move a drop-out date, and a lowered rating can cost the
+  badge even with stars to spare.
+- The numbers needed, the warnings and the reviews ahead suppose that open events end well, and that
+  there's no new mistake.
+- The numbers needed, the warnings and the spare are proved by adding to each window's score, or
+  taking from it. That entering real orders, slips or stars changes the score by just that much is
+  only tested.
+
 It's also proved that a target such as `97.5%`, `4.85` or `2/3` is read as just that fraction, that
-it's accepted if it's well formed and both of its terms fit in an Int, and that the project's own code
-can't overflow or index out of range. One count is checked on every call instead: that a window's
+any well-formed one can be read unless it needs more than about 18 digits, and that the project's own
+code can't overflow or index out of range. One count is checked on every call instead: that a window's
 supposed events fit in a score. Only hundreds of billions of records could fail that.
 
 The claims measure the code against [src/verdicts.stet](src/verdicts.stet),
@@ -247,17 +253,12 @@ rules a second time. So a change to a rule has to be made in both places.
 [src/come_true.stet](src/come_true.stet) compares the reviews ahead with the real ones.
 
 Only tested:
-- That there's an outlook or a look ahead at all, and not an error about the calendar's ends.
+- That a call finishes with an answer, and not with an error about dates outside the years 0 to 9999.
 - That the list of open events is right, that the mistakes behind today's standing are listed even
   when they can't count again, the order of both lists, and the due and sent dates shown in them.
 - That a rating that's too old for every window of the first review is never listed, and so is never
   given a drop-out date to keep.
-- That entering good orders and finishing open ones changes the real review's score by just what
-  the numbers and the warnings suppose. The proofs add them to each window's score.
 - That there's still a warning if the number needed was reached on dates that only a wider window has.
-- That making real events late, or giving real ratings fewer stars on the same day, takes just that
-  much from a review's score and leaves its window alone. The proof of the spare takes it from the
-  score.
 - Which reviews the last line of the look ahead lists and joins, and the hurting events that the
   library gives for a review ahead.
 - That a policy's huge numbers don't slow the warnings, and that a huge pace doesn't slow a run.
