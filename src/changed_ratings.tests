@@ -2,6 +2,7 @@
 import ./fixtures { day, goal, shipped }
 import ./lookahead { Lookahead }
 import ./outlook { Outlook }
+import ./pace { ChosenPaces }
 import ./policy { Policy, Rule }
 import ./records { Order, Rating, Stars }
 import ./report
@@ -205,4 +206,79 @@ test "a low rating that the seller was never shown sets no drop-out date" {
   entered.rate("mug", 3, "2026-12-10")
   expect report_on("2027-01-08", entered)
     .ends_with("Hurting: order mug, 3 stars, rated 2026-12-10\n    Drops out on 2027-04-01\n")
+}
+
+test "four stars from August that become one star bring probation in January" {
+  var entered = pottery("2026-09-01", Rule { ..three_months(), probation: goal("4") })
+  entered.records.orders.retain((id, _) => id != "jug")
+  entered.rate("mug", 4, "2026-08-10")
+  entered.rate("mug", 1, "2026-12-10")
+  expect report_on("2027-01-08", entered) == """
+    Standing on 2027-01-08: probation, by the review of 2027-01-01
+      Ratings: below the probation line
+        order mug, 1 star, rated 2026-12-10
+
+    Review             Standing   Ratings
+    2026-09-01         no badge   4.00 from 1
+    2026-10-01         no badge   4.00 from 1
+    2026-11-01         no badge   4.00 from 1
+    2026-12-01         badge      5.00 from 1
+    2027-01-01         probation  3.00 from 2
+    2027-02-01 so far  probation  3.00 from 2
+
+    Ratings at the review of 2027-02-01
+      Counts ratings given from 2026-11-01 to 2027-01-31 (3 months)
+      So far: 3.00 from 2, below the probation line (target 4.8, probation below 4)
+      To avoid probation: 2 more five-star ratings, given from 2026-11-01 to 2027-01-31
+      To meet the target: 18 more five-star ratings, given from 2026-11-01 to 2027-01-31
+      Hurting: order mug, 1 star, rated 2026-12-10
+        Drops out on 2027-04-01
+
+    """
+}
+
+test "a low rating after a low one has its own drop-out date, even with a five between" {
+  ratings = Rule { ..three_months(), probation: goal("4"), minimum: 5 }
+  var entered = Shop { policy: Policy { reviews: [day("2026-09-01")], ratings } }
+  for number in 1..=4 { entered.rate("bowl{number}", 5, "2026-11-05") }
+  entered.rate("mug", 2, "2026-08-10")
+  entered.rate("mug", 4, "2026-12-10")
+  entered.rate("jug", 2, "2026-08-10")
+  entered.rate("jug", 5, "2026-08-11")
+  entered.rate("jug", 1, "2027-01-05")
+  today = day("2027-01-08")
+  ahead = Lookahead.of(entered, today, 4, ChosenPaces { ratings: 3 })
+  expect report.render(Outlook.of(entered, today), ahead) == """
+    Standing on 2027-01-08: badge, by the review of 2027-01-01
+
+    Review             Standing  Ratings
+    2026-09-01         no badge  3.50 from 2
+    2026-10-01         no badge  3.50 from 2
+    2026-11-01         no badge  3.50 from 2
+    2026-12-01         no badge  5.00 from 4
+    2027-01-01         badge     4.80 from 5
+    2027-02-01 so far  no badge  4.16 from 6
+
+    Ratings at the review of 2027-02-01
+      Counts ratings given from 2026-11-01 to 2027-01-31 (3 months)
+      So far: 4.16 from 6, below target (target 4.8, probation below 4)
+      To meet the target: 19 more five-star ratings, given from 2026-11-01 to 2027-01-31
+      Hurting: order mug, 4 stars, rated 2026-12-10
+        Drops out on 2027-04-01
+      Hurting: order jug, 1 star, rated 2027-01-05
+        Drops out on 2027-05-01
+
+    Looking ahead, if all goes well
+      Pace: 3 ratings in 30 days
+      2027-02-01: no badge
+        Ratings: 4.37 from 8 over 3 months, below target
+      2027-03-01: no badge
+        Ratings: 4.28 from 7 over 3 months, below target
+      2027-04-01: no badge
+        Ratings: 4.55 from 9 over 3 months, below target
+      2027-05-01: badge
+        Ratings: 5.00 from 9 over 3 months, on target, 1 star to spare
+      Badge: 2027-05-01
+
+    """
 }
