@@ -116,6 +116,26 @@ pub proof fn no_low_rating_returns(
   }
 }
 
+// A review finds in an order just the stars and the day of the latest rating that was given by
+// then. No other rating can hide that one, or bring its drop-out forward.
+pub proof fn only_the_latest_rating_matters(
+  source: Source,
+  ratings: [Rating],
+  terms: Policy,
+  review: Date,
+  latest: Size,
+) {
+  require latest < ratings.size and ratings[latest].given <= review
+  require every at, other in ratings {
+    other.given < ratings[latest].given
+      or (other.given == ratings[latest].given and at <= latest)
+      or review < other.given
+  }
+
+  claim verdicts.on_rating(source, ratings, terms, review)
+    == Verdict { source, date: ratings[latest].given, points: ratings[latest].stars }
+}
+
 // An order that was rated once has those stars, and no other day than that one.
 pub proof fn one_rating_is_as_given(source: Source, rating: Rating, terms: Policy, as_of: Date) {
   claim verdicts.on_rating(source, [rating], terms, as_of)

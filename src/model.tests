@@ -400,6 +400,23 @@ test "a change of rating alters no review or forecast from before its day" (seed
     == asked.ask().history
 }
 
+test "erasing the ratings that were replaced alters no forecast or review ahead" (seed: u64) {
+  var rng = random.new(seed)
+  for _ in 0..10 {
+    asked = ahead_question(u64(rng.below(1 << 48)))
+    var erased = copy asked
+    for _, edit order in erased.shop.records.orders {
+      known = order.ratings.filter(rating => rating.given <= asked.today)
+      latest = known.sorted_by(rating => rating.given).last_items(1)
+      order = Order { ..order, ratings: latest }
+    }
+
+    expect Outlook.of(erased.shop, asked.today).forecast.prospects.map(found => found.assessment)
+      == Outlook.of(asked.shop, asked.today).forecast.prospects.map(found => found.assessment)
+    expect erased.ask() == asked.ask()
+  }
+}
+
 fn model_pace(asked: AheadQuestion, measure: Measure) -> Pace {
   AheadQuestion { shop: entered, today, chosen, .. } = asked
   dates = model_results(entered, measure, today).map(one => one.date)
