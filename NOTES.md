@@ -1,10 +1,7 @@
 # Notes
 
 ## Open questions
-1. **May a low rating come back once I've been told when it drops out?** A changed rating counts as
-   a fresh one, but rule 6 says that a mistake never returns. They clash if two stars from August,
-   which were to drop out on December 1, are changed to three in December. For now rule 6 holds: the
-   three stars don't count in January, though five would. If they should, rule 6 needs an exception.
+None.
 
 ## Rules that must always hold
 1. An order counts at most once in each measure.
@@ -14,7 +11,8 @@
    that review. Finishing my other open orders on time never spoils it.
 5. A review counts just the events that are mature and inside its window, and the window is widened
    only when I have too few of them.
-6. A mistake never counts again once the date by which I was told it would be gone has come.
+6. A mistake never counts again once the date by which I was told it would be gone has come, unless
+   its order is rated again or its agreed date is extended.
 7. If I'm on target or reach the number needed, and I finish my open events well, further good ones
    in the shortest window never cost me the target without a warning. Nor do they ever bring an
    unannounced probation.
@@ -26,6 +24,7 @@
     more misses it.
 11. An order that was rated just once counts with those stars, and from that day alone.
 12. A change of rating never alters a review that was held before the day of the change.
+13. What a review finds in an order's ratings depends only on the latest one given by then.
 
 ## Other rules
 - The number needed is the smallest, and assumes no new mistakes.
@@ -42,11 +41,6 @@
 - An order's rating belongs to the day of its latest rating, even if the stars are the same. It
   matures afresh, and while it waits the order has no rating in the score.
 - Of two ratings that an order was given on one day, the one that's listed last holds.
-- By rule 6, a rating below the target keeps the drop-out dates of the first low one that the order
-  was listed for, even if a good one came between. So it's inside a window only if both days are.
-  Its maturity, its place in my pace and the day that's shown still go by the latest rating.
-- A low rating was never listed, and so sets no drop-out date, if it was replaced on the same day or
-  was too old for every window of the first review.
 - The numbers needed, the warnings and the stars to spare suppose that no rating moves to a new day.
 - An "extension" to a date before `ship_by` changes nothing.
 - A monthly review on a day that a month lacks is held on that month's last day.

@@ -82,12 +82,11 @@ messages for each conversation that has no order.
 - **Ratings.** An order has its latest stars, and belongs to the day of its latest rating, even if
   the stars are the same. Of two on one day, the one that's listed last holds. It's listed as hurting
   if it's below the badge's target.
-- **A changed rating** counts as a fresh one. It matures afresh, and while it waits the order has no
-  rating in the score. Reviews from before the change stay as they were.
-- **A mistake never comes back.** Once an order has been listed for a low rating, any later low one
-  keeps the same drop-out dates. So two stars from August that become five in December count in
-  January, and so does an old five that's lowered. But two stars that have dropped out stay out if
-  they become three.
+- **A changed rating** counts as a fresh one, whatever came before. It matures afresh, and while it
+  waits the order has no rating in the score. If it's low, it's a new mistake with its own drop-out
+  dates. Reviews from before the change stay as they were.
+- **A mistake never comes back** once it has dropped out of the widest window, unless its order is
+  rated again or its agreed date is extended.
 - **Maturity.** An event counts once the day of its deadline or rating, and `wait_days` more, have
   ended. Good ones wait as long as bad ones, and the window moves back to match.
 - **The forecast** uses only what's known today. Open orders and messages aren't in the score yet.
@@ -185,8 +184,7 @@ pub fn is_on_course(shop_json: [u8], today: Date) -> Bool {
 
 A `Shop` can also be built directly, from a `Policy` and `Records`. Each prospect has its
 warnings in `probation_warning` and `badge_warning`. A rating's `Event` has the day of its latest
-rating in `date`. If it keeps an earlier low rating's drop-out dates, that one's day is in
-`first_listed`.
+rating in `date`.
 
 `Lookahead.of(shop, today, 3)` gives the `paces`, the next three `reviews` and the `badge_spells`.
 To set a pace, add an argument such as `ChosenPaces { orders: 5 }`.
@@ -215,12 +213,8 @@ Proved of the history and the forecast (`Outlook.of`), for every shop, day and r
 - Each listed mistake is a real one, and every known mistake that a coming review could count is
   listed. Its drop-out date for a window is the first coming review at which it's too old, and it
   stays too old for that window and any shorter one.
-- An order that was rated once counts with those stars and that day. What a review finds in an order
-  doesn't depend on ratings given after the review.
-- A low rating that follows an earlier low one on the same order drops out with the earlier one, even
-  if a five came between. So it may never count, which [REVIEWS.md](REVIEWS.md) reports as a bug. The
-  earlier one is ignored if it was replaced on the same day, or was too old for the first review's
-  widest window.
+- What a review finds in an order's ratings is just the stars and the day of the latest one given by
+  then. No earlier or later rating affects it.
 
 Proved of looking ahead (`Lookahead.of`), for every shop, day and pace:
 - The reviews are the next N after today, and each judged measure has the pace that's described above.
@@ -256,8 +250,6 @@ Only tested:
 - That a call finishes with an answer, and not with an error about dates outside the years 0 to 9999.
 - That the list of open events is right, that the mistakes behind today's standing are listed even
   when they can't count again, the order of both lists, and the due and sent dates shown in them.
-- That a rating that's too old for every window of the first review is never listed, and so is never
-  given a drop-out date to keep.
 - That there's still a warning if the number needed was reached on dates that only a wider window has.
 - Which reviews the last line of the look ahead lists and joins, and the hurting events that the
   library gives for a review ahead.
@@ -266,7 +258,7 @@ Only tested:
 
 Besides examples, the tests ask about random shops on random schedules, days and reviews. They
 compare the answers with a plain model and with the report, and replay later reviews to see each
-mistake drop out and stay out, however its rating is changed. They also take the advice, by
+mistake drop out and stay out, unless its order is rated again. They also take the advice, by
 finishing open events and entering new ones across the stated dates, and then hold the real review.
 They do that with each warning's numbers too, and with the supposed events and what's to spare. A
 script runs ten years and 60,000 orders, which takes about a second even with 36 reviews ahead, and

@@ -362,10 +362,6 @@ fn spoil(edit entered: Shop, measure: Measure, event: Event, at_most: Int) -> In
       if event.outcome is :rated(stars) {
         lost = min(stars - 1, at_most)
         order.ratings = [Rating { given: event.date, stars: stars - lost }]
-
-        // A mistake keeps the day that it was first listed for, so that it stays in the same
-        // windows.
-        if event.first_listed is some(given) { order.ratings.push(Rating { given, stars: 1 }) }
         return lost
       }
 
@@ -385,7 +381,7 @@ fn after_losing(
   points: Int,
 ) -> Shop {
   var counted = events.of_measure(entered.records, found.measure, entered.policy, date)
-    .filter(event => event.is_in(found.window))
+    .filter(event => found.window.has(event.date))
   rng.shuffle(edit counted)
 
   var left = points

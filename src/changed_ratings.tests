@@ -161,18 +161,19 @@ test "the pace and the reviews ahead go by the day of the change" {
     """
 }
 
-test "a mistake that has dropped out doesn't come back with another low rating" {
+test "an order that has dropped out is a new mistake if it's rated low again" {
   var entered = pottery("2026-09-01", three_months())
   entered.rate("mug", 2, "2026-08-10")
   expect report_on("2026-08-10", entered).ends_with("Drops out on 2026-12-01\n")
 
-  before = report_on("2027-01-08", entered)
   if each(false, true) { entered.rate("mug", 5, "2026-12-05") }
-  entered.rate("mug", each(1, 2, 4), "2026-12-10")
-  expect report_on("2027-01-08", entered) == before
+  (stars, written) = each((1, "1 star"), (2, "2 stars"), (4, "4 stars"))
+  entered.rate("mug", stars, "2026-12-10")
+  expect report_on("2027-01-08", entered)
+    .ends_with("Hurting: order mug, {written}, rated 2026-12-10\n    Drops out on 2027-04-01\n")
 }
 
-test "until it drops out, a mistake that's rated low again has its new day, and matures afresh" {
+test "a mistake that's rated low again matures afresh, and drops out by its new day" {
   var entered = pottery("2026-09-01", Rule { ..three_months(), wait_days: 3 })
   entered.rate("mug", 2, "2026-08-10")
   entered.rate("mug", 3, "2026-09-30")
@@ -190,12 +191,12 @@ test "until it drops out, a mistake that's rated low again has its new day, and 
       So far: 3.00 from 1, below target (target 4.8)
       To meet the target: 9 more five-star ratings, given from 2026-07-29 to 2026-10-28
       Hurting: order mug, 3 stars, rated 2026-09-30
-        Drops out on 2026-12-01
+        Drops out on 2027-02-01
 
     """
 }
 
-test "a low rating that the seller was never shown sets no drop-out date" {
+test "a low rating isn't listed if it's replaced that day, or is too old for every review" {
   // The first is replaced on its own day, and the second is a day too old for the first review.
   var entered = pottery("2026-12-01", three_months())
   entered.rate("mug", 2, "2026-09-01")

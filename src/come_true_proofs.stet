@@ -1,13 +1,12 @@
 // The lemmas behind the claim in come_true.stet.
 part of come_true
 
-// A verdict stays as it is, and an open event is judged by the time that it's mature. A new one
-// that earns the best has just one date.
+// A verdict stays as it is, and an open event is judged by the time that it's mature.
 spec fn is_steady(case: Case, fate: Fate) -> Bool {
   if fate.now is not none { return fate.later == fate.now and fate.open is none }
-  day = fate.open else return fate.later?.first_listed is none or fate.later?.points != case.best()
+  day = fate.open else return true
   match fate.later {
-    some(verdict) => verdict.date == day and verdict.first_listed is none
+    some(verdict) => verdict.date == day
     none => time.days_between(day, case.review) <= case.maturity_days()
   }
 }
@@ -100,8 +99,9 @@ proof fn fates_are_whole(case: Case) {
 proof fn fates_add_up(case: Case, months: Months, fates: [Fate]) {
   require every fate in fates { is_steady(case, fate) and is_no_new_mistake(case, fate) }
 
-  spec now = fates.filter_map(fate => fate.now).filter(verdict => case.counts(months, verdict))
-  spec later = fates.filter_map(fate => fate.later).filter(verdict => case.counts(months, verdict))
+  spec now = fates.filter_map(fate => fate.now).filter(verdict => case.covers(months, verdict.date))
+  spec later =
+    fates.filter_map(fate => fate.later).filter(verdict => case.covers(months, verdict.date))
   claim later.size
     == now.size
       + fates.filter_map(fate => fate.open).count(day => case.covers(months, day))
@@ -112,7 +112,11 @@ proof fn fates_add_up(case: Case, months: Months, fates: [Fate]) {
 
 // The points that a window's mistakes have lost.
 spec fn lost_in(case: Case, months: Months, judged: [Verdict]) -> Int {
-  judged.sum(verdict => if case.counts(months, verdict) { case.best() - verdict.points } else { 0 })
+  judged.sum(verdict => if case.covers(months, verdict.date) {
+    case.best() - verdict.points
+  } else {
+    0
+  })
 }
 
 proof fn nothing_more_is_lost(case: Case, months: Months, fates: [Fate]) {
@@ -125,7 +129,7 @@ proof fn nothing_more_is_lost(case: Case, months: Months, fates: [Fate]) {
 }
 
 proof fn points_are_what_is_left(case: Case, months: Months, judged: [Verdict]) {
-  spec counted = judged.filter(verdict => case.counts(months, verdict))
+  spec counted = judged.filter(verdict => case.covers(months, verdict.date))
   claim counted.sum(verdict => verdict.points)
     == counted.size * case.best() - lost_in(case, months, judged)
 

@@ -1,8 +1,6 @@
 // Turns the records into the events that each measure counts.
-part event_proofs
-
 import time { Date }
-import ./calendar { OffCalendar, Window }
+import ./calendar { OffCalendar }
 import ./policy { Policy }
 import ./records { Message, Order, Rating, Records, Stars }
 import ./target { Points }
@@ -23,15 +21,8 @@ pub type Outcome =
   | late(due: Date, done: Date?)
   | rated(Stars)
 
-// `date` is the day that the event belongs to. A low rating has a `first_listed` day as well, if
-// its order was already listed as a mistake for an earlier one.
-pub data Event { source: Source, date: Date, outcome: Outcome, first_listed: Date? = none }
-  where (first_listed else date) <= date
-
-// The day that decides when the event drops out. A mistake keeps the dates that it was first given.
-pub fn Event.ages_from(self) -> Date { @first_listed else @date }
-
-pub fn Event.is_in(self, window: Window) -> Bool { window.has(@date) and window.has(@ages_from()) }
+// `date` decides which windows the event is in.
+pub data Event { source: Source, date: Date, outcome: Outcome }
 
 // Returns none while the event is open, since it then counts neither for the shop nor against it.
 pub fn Event.points(self) -> Points? {
@@ -49,12 +40,12 @@ pub fn Event.points(self) -> Points? {
 }
 
 pub spec fn verdict_of(event: Event?) -> Verdict? {
-  Event { source, date, outcome, first_listed } = try event
+  Event { source, date, outcome } = try event
   match outcome {
     :open(_) => none
-    :on_time => Verdict { source, date, points: 1, first_listed }
-    :late(_, _) => Verdict { source, date, points: 0, first_listed }
-    :rated(stars) => Verdict { source, date, points: stars, first_listed }
+    :on_time => Verdict { source, date, points: 1 }
+    :late(_, _) => Verdict { source, date, points: 0 }
+    :rated(stars) => Verdict { source, date, points: stars }
   }
 }
 
@@ -103,7 +94,7 @@ pub fn of_measure(records: Records, measure: Measure, terms: Policy, as_of: Date
     found = match measure {
       :dispatch => dispatch(:order(id), order, as_of)
       :replies => first_reply(:order(id), order.messages, reply_days, as_of)
-      :ratings => latest_rating(:order(id), order.ratings, terms, as_of)
+      :ratings => latest_rating(:order(id), order.ratings, as_of)
     }
 
     if found is some(event) { events.push(event) }
@@ -174,46 +165,12 @@ fn first_reply(take source: Source, messages: [Message], reply_days: u32, as_of:
 }
 
 // A changed rating counts as a fresh one, from the day of the change.
-fn latest_rating(take source: Source, ratings: [Rating], terms: Policy, as_of: Date) -> Event? {
-  claim if succeeds {
-    verdict_of(result) == verdicts.on_rating(old source, ratings, terms, as_of)
-  }
+fn latest_rating(take source: Source, ratings: [Rating], as_of: Date) -> Event? {
+  claim verdict_of(result) == verdicts.on_rating(old source, ratings, as_of)
 
   known = ratings.filter(rating => rating.given <= as_of).sorted_by(rating => rating.given)
   latest = try known.last()
-  is_low = terms.ratings is some(rule) and rule.badge.is_above(latest.stars)
-  first_listed = if is_low { first_low_day(known, terms) } else { none }
-  proof rating_is_latest(source, ratings, known, terms, as_of, first_listed)
-  Event { source, date: latest.given, outcome: :rated(latest.stars), first_listed }
-}
-
-// Returns the first day that ended with a low rating which the seller could be shown, other than
-// the latest rating's own day. She's shown none that's too old for every review.
-fn first_low_day(by_day: [Rating], terms: Policy) -> Date? {
-  proved require by_day.size > 0 and every at in 0..by_day.size {
-    every before in 0..at { by_day[before].given <= by_day[at].given }
-  }
-
-  claim if succeeds {
-    is_first_low_day(by_day, terms, by_day[by_day.size - 1].given, result)
-  }
-
-  rule = try terms.ratings
-  widest = rule.window_months[rule.window_months.size - 1]
-  for at in 1..by_day.size {
-    invariant every day: Date {
-      if day < by_day[at - 1].given { not verdicts.was_listed(by_day, terms, day) }
-    }
-
-    Rating { given, stars } = by_day[at - 1]
-    if given < by_day[at].given
-        and rule.badge.is_above(stars)
-        and calendar.window_before(terms.reviews[0], widest, rule.wait_days).first <= given {
-      return given
-    }
-  }
-
-  none
+  Event { source, date: latest.given, outcome: :rated(latest.stars) }
 }
 
 fn timeliness(due: Date, done: Date?, as_of: Date) -> Outcome {

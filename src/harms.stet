@@ -89,30 +89,7 @@ pub proof fn no_date_moves(
 
   claim if verdicts.on_order(:order(id), order, measure, terms, sooner) is some(before)
       and verdicts.on_order(:order(id), order, measure, terms, later) is some(after) {
-    before.date == after.date and before.ages_from() == after.ages_from()
-  }
-}
-
-// However often a buyer rates an order again, a low rating drops out with the first one that a
-// review could count. So one that has dropped out stays out.
-pub proof fn no_low_rating_returns(
-  source: Source,
-  ratings: [Rating],
-  terms: Policy,
-  sooner: Date,
-  later: Date,
-) {
-  require sooner <= later
-
-  claim if terms.ratings is some(rule)
-      and verdicts.on_rating(source, ratings, terms, sooner) is some(before)
-      and verdicts.on_rating(source, ratings, terms, later) is some(after)
-      and not target.reaches(before.points, 1, rule.badge)
-      and not target.reaches(after.points, 1, rule.badge)
-      and any months in rule.window_months {
-        not calendar.is_too_old(before.date, terms.reviews[0], months, rule.wait_days)
-      } {
-    after.ages_from() == before.ages_from()
+    before.date == after.date
   }
 }
 
@@ -121,7 +98,6 @@ pub proof fn no_low_rating_returns(
 pub proof fn only_the_latest_rating_matters(
   source: Source,
   ratings: [Rating],
-  terms: Policy,
   review: Date,
   latest: Size,
 ) {
@@ -132,13 +108,13 @@ pub proof fn only_the_latest_rating_matters(
       or review < other.given
   }
 
-  claim verdicts.on_rating(source, ratings, terms, review)
+  claim verdicts.on_rating(source, ratings, review)
     == Verdict { source, date: ratings[latest].given, points: ratings[latest].stars }
 }
 
 // An order that was rated once has those stars, and no other day than that one.
-pub proof fn one_rating_is_as_given(source: Source, rating: Rating, terms: Policy, as_of: Date) {
-  claim verdicts.on_rating(source, [rating], terms, as_of)
+pub proof fn one_rating_is_as_given(source: Source, rating: Rating, as_of: Date) {
+  claim verdicts.on_rating(source, [rating], as_of)
     == if as_of < rating.given {
       none
     } else {
@@ -147,28 +123,9 @@ pub proof fn one_rating_is_as_given(source: Source, rating: Rating, terms: Polic
 }
 
 // A review finds the same in an order, whatever ratings come after its day.
-pub proof fn no_change_reaches_back(
-  source: Source,
-  ratings: [Rating],
-  terms: Policy,
-  review: Date,
-) {
+pub proof fn no_change_reaches_back(source: Source, ratings: [Rating], review: Date) {
   spec by_then = ratings.filter(rating => rating.given <= review)
-  claim verdicts.on_rating(source, ratings, terms, review)
-    == verdicts.on_rating(source, by_then, terms, review)
-
-  spec days = ratings.map(rating => rating.given).filter(day => day <= review)
-  prove identical(days, by_then.map(rating => rating.given).filter(day => day <= review))
-  prove every day in days {
-    verdicts.stars_on(ratings, day) == verdicts.stars_on(by_then, day)
-  }
-
-  if days.max() is some(date) {
-    prove identical(
-      days.filter(day => day < date and verdicts.was_listed(ratings, terms, day)),
-      days.filter(day => day < date and verdicts.was_listed(by_then, terms, day)),
-    )
-  }
+  claim verdicts.on_rating(source, ratings, review) == verdicts.on_rating(source, by_then, review)
 }
 
 // A review that's been held never counted on anything that was still open.
@@ -262,7 +219,7 @@ spec fn has_come(messages: [Message], today: Date) -> Bool {
 }
 
 spec fn judged_in(case: Case, months: Months, judged: [Verdict]) -> Int {
-  judged.count(verdict => case.counts(months, verdict))
+  judged.count(verdict => case.covers(months, verdict.date))
 }
 
 spec fn open_in(case: Case, months: Months, open: [Date]) -> Int {
@@ -299,8 +256,8 @@ proof fn order_stays(case: Case, months: Months, source: Source, order: Order) {
 
   require case.as_of <= case.review, has_no_news(order, case.as_of)
 
-  claim Int(later is some(verdict) and case.counts(months, verdict))
-      == Int(now is some(verdict) and case.counts(months, verdict))
+  claim Int(later is some(verdict) and case.covers(months, verdict.date))
+      == Int(now is some(verdict) and case.covers(months, verdict.date))
         + Int(open is some(day) and case.covers(months, day)) by {
     cases case.measure
   }

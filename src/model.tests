@@ -1,11 +1,11 @@
 // Tries the whole library on random shops: against a plain model, and by taking its advice.
 import random
 import time { Date }
-import ./events { Measure, Source }
+import ./events { Event, Measure, Source }
 import ./fixtures { day, good_order }
 import ./outlook { Need, Outlook }
 import ./pace { Pace }
-import ./policy { Policy, Rule }
+import ./policy { Rule }
 import ./records { Message, Order, Rating }
 import ./review { Assessment, Grade, Standing }
 import ./samples {
@@ -19,10 +19,7 @@ import ./warnings { Stake, Warning }
 const settled = day("2026-06-22")
 const july = day("2026-07-01")
 
-// `listed` is the day of the first low rating that the seller was shown, if this one is low too.
-data Result { source: Source, date: Date, points: Int, listed: Date? = none }
-
-fn Result.oldest_day(self) -> Date { @listed else @date }
+data Result { source: Source, date: Date, points: Int }
 
 fn model_reply(source: Source, messages: [Message], allowed: Int, as_of: Date) -> Result? {
   date = (try messages.min_by(message => message.received)).received
@@ -44,19 +41,11 @@ fn model_dispatch(source: Source, order: Order, as_of: Date) -> Result? {
   if date < as_of { Result { source, date, points: 0 } } else { none }
 }
 
-fn model_rating(source: Source, order: Order, terms: Policy, as_of: Date) -> Result? {
-  rule = try terms.ratings
-  var found: Result? = none, listed: Date? = none
+fn model_rating(source: Source, order: Order, as_of: Date) -> Result? {
+  var found: Result? = none
   for date in order.placed.through(as_of) {
     rating = order.ratings.last_where(rating => rating.given == date) else continue
-    fresh = Result { source, date, points: rating.stars }
-    is_low = is_below([fresh], rule.badge)
-    is_shown = rule.window_months.any(months => {
-      months_before(terms.reviews[0], months) <= plus(date, rule.wait_days)
-    })
-
-    if is_low and is_shown and listed is none { listed = date }
-    found = if is_low { Result { ..fresh, listed } } else { fresh }
+    found = Result { source, date, points: rating.stars }
   }
 
   found
@@ -68,7 +57,7 @@ fn model_results(entered: Shop, measure: Measure, as_of: Date) -> List<Result> {
   var results = entered.records.orders.filter_map((id, order) => match measure {
     :dispatch => model_dispatch(:order(id), order, as_of)
     :replies => model_reply(:order(id), order.messages, allowed, as_of)
-    :ratings => model_rating(:order(id), order, entered.policy, as_of)
+    :ratings => model_rating(:order(id), order, as_of)
   })
 
   if measure is :replies {
@@ -121,10 +110,6 @@ fn model_covers(entered: Shop, found: Assessment, date: Date, months: Int, dated
   months_before(date, months) <= mature and mature < date
 }
 
-fn model_counts(entered: Shop, found: Assessment, date: Date, months: Int, one: Result) -> Bool {
-  [one.date, one.oldest_day()].all(dated => model_covers(entered, found, date, months, dated))
-}
-
 fn is_below(results: [Result], line: target.Target) -> Bool {
   results.sum(one => one.points * line.denominator - line.numerator) < 0
 }
@@ -146,7 +131,7 @@ fn check_review(entered: Shop, date: Date, as_of: Date, standing: Standing, all:
     open = model_open(entered, found.measure, as_of)
     var counted = List<Result>(), volume = 0, months_used = 0
     for months in rule.window_months {
-      counted = judged.filter(one => model_counts(entered, found, date, months, one))
+      counted = judged.filter(one => model_covers(entered, found, date, months, one.date))
       volume =
         counted.size + open.count(((_, dated)) => model_covers(entered, found, date, months, dated))
       months_used = months
@@ -265,7 +250,7 @@ fn model_trials(asked: Question, date: Date, found: Assessment) -> List<Trial> {
   judged = model_results(asked.shop, found.measure, asked.today)
   still_open = model_open(asked.shop, found.measure, asked.today)
   windows = found.rule.window_months.map(months => {
-    counted = judged.filter(one => model_counts(asked.shop, found, date, months, one))
+    counted = judged.filter(one => model_covers(asked.shop, found, date, months, one.date))
     open = still_open.count(((_, dated)) => model_covers(asked.shop, found, date, months, dated))
     points = counted.sum(one => one.points) + open * best
     Trial { months, open, count: counted.size + open, points }
@@ -325,6 +310,15 @@ test "a mistake drops out on the stated date" (seed: u64, measure: Measure) {
   }
 }
 
+// Whether a later review holds this mistake's order against the shop, other than for a rating that
+// was given after today.
+fn is_back(asked: Question, mistake: Event, later: Assessment) -> Bool {
+  later.hurting.any(event => {
+    is_rated_again = later.measure is :ratings and asked.today < event.date
+    event.source == mistake.source and not is_rated_again
+  })
+}
+
 test "every mistake that can still count is listed, and drops out on its date" (seed: u64) {
   asked = random_question(seed)
   view = asked.ask()
@@ -337,23 +331,21 @@ test "every mistake that can still count is listed, and drops out on its date" (
     expected = model_results(asked.shop, found.measure, asked.today)
       .filter(one => is_below([one], found.rule.badge))
       .filter(
-        one => one.oldest_day() >= latest.first or later.any(held => {
-          widths.any(months => plus(one.oldest_day(), wait) >= months_before(held.date, months))
+        one => one.date >= latest.first or later.any(held => {
+          widths.any(months => plus(one.date, wait) >= months_before(held.date, months))
         })
       )
       .sorted_by(one => one.date)
     expect prospect.mistakes.map(mistake => mistake.event.source) == expected.map(one => one.source)
 
     for position, mistake in prospect.mistakes {
-      oldest_day = expected[position].oldest_day()
       expect mistake.event.date == expected[position].date
       expect (mistake.effect is :counted) == found.hurting.has(mistake.event)
-      expect (mistake.effect is :not_mature)
-        == (mistake.event.date > found.window.last and oldest_day >= found.window.first)
+      expect (mistake.effect is :not_mature) == (mistake.event.date > found.window.last)
       expect mistake.drop_outs.map(drop_out => drop_out.months) == widths
       for drop_out in mistake.drop_outs {
         gone = later.first_where(held => {
-          plus(oldest_day, wait) < months_before(held.date, drop_out.months)
+          plus(mistake.event.date, wait) < months_before(held.date, drop_out.months)
         })
 
         expect drop_out.review == gone?.date
@@ -361,13 +353,13 @@ test "every mistake that can still count is listed, and drops out on its date" (
 
       gone_for_good = mistake.drop_outs[mistake.drop_outs.size - 1].review
       for held in later.filter(held => held.date >= gone_for_good) {
-        expect not held.assessments[at].hurting.any(event => event.source == mistake.event.source)
+        expect not is_back(asked, mistake.event, held.assessments[at])
       }
     }
   }
 }
 
-test "no later rating brings an order back, once it was to drop out of a window" (seed: u64) {
+test "only a new rating brings an order back, once it was to drop out of a window" (seed: u64) {
   var rng = random.new(seed)
   for _ in 0..10 {
     asked = random_question(u64(rng.below(1 << 48)))
@@ -377,8 +369,7 @@ test "no later rating brings an order back, once it was to drop out of a window"
         for stated in mistake.drop_outs {
           for held in history.filter(held => held.date >= stated.review) {
             found = held.assessments[at]
-            is_back = found.hurting.any(event => event.source == mistake.event.source)
-            expect not is_back or found.window.months > stated.months
+            expect not is_back(asked, mistake.event, found) or found.window.months > stated.months
           }
         }
       }

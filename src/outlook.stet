@@ -293,27 +293,19 @@ fn list_mistakes(
 
   claim if succeeds {
     every verdict in events.verdicts_of(evidence.events) {
-      if since <= verdict.ages_from()
-          and not target.reaches(verdict.points, 1, evidence.rule.badge) {
+      if since <= verdict.date and not target.reaches(verdict.points, 1, evidence.rule.badge) {
         any mistake in result { events.verdict_of(mistake.event) == verdict }
       }
     }
   }
 
-  recent = evidence.events.filter(
-    event => since <= event.ages_from() and review.hurts(event, evidence.rule)
-  )
+  recent =
+    evidence.events.filter(event => since <= event.date and review.hurts(event, evidence.rule))
   maturity_days = shop.policy.maturity_days(evidence.measure, evidence.rule)
   oldest_first(recent).map(event => {
     drop_outs = evidence.rule.window_months.map(months => DropOut {
       months,
-      review: calendar.drop_out(
-        shop.policy.reviews,
-        today,
-        event.ages_from(),
-        months,
-        maturity_days,
-      ),
+      review: calendar.drop_out(shop.policy.reviews, today, event.date, months, maturity_days),
     })
 
     Mistake { event, effect: effect_in(window, event), drop_outs }
@@ -321,7 +313,7 @@ fn list_mistakes(
 }
 
 fn effect_in(window: Window, event: Event) -> Effect {
-  if event.ages_from() < window.first { return :too_old }
+  if event.date < window.first { return :too_old }
   if event.date <= window.last { :counted } else { :not_mature }
 }
 

@@ -139,16 +139,17 @@ fn gather_one(shop: Shop, measure: Measure, rule: Rule, date: Date, as_of: Date)
 }
 
 fn count_in(window: Window, known: [Event]) -> Tally {
-  claim result.count == known.count(event => event.is_in(window) and event.outcome is not :open(_))
+  claim result.count
+    == known.count(event => window.has(event.date) and event.outcome is not :open(_))
   claim result.points
-    == known.sum(event => if event.is_in(window) { Int(event.points() else 0) } else { 0 })
+    == known.sum(event => if window.has(event.date) { Int(event.points() else 0) } else { 0 })
   spec counted = within(window, verdicts_of(known))
   claim result.count == counted.size
       and result.points == counted.sum(verdict => verdict.points) by {
     events_add_up(window, known)
   }
 
-  earned = known.filter_map(event => if event.is_in(window) { event.points() } else { none })
+  earned = known.filter_map(event => if window.has(event.date) { event.points() } else { none })
   Tally { count: earned.size, points: earned.sum(points => Int(points)) }
 }
 
@@ -196,7 +197,7 @@ pub fn assess(evidence: Evidence) -> Assessment {
     window,
     tally,
     grade: grade_for(evidence.candidates[chosen], rule),
-    hurting: evidence.events.filter(event => event.is_in(window) and hurts(event, rule)),
+    hurting: evidence.events.filter(event => window.has(event.date) and hurts(event, rule)),
   }
 }
 
@@ -226,7 +227,7 @@ pub fn standing_for(grades: [Grade]) -> Standing {
 }
 
 spec fn within(window: Window, judged: [Verdict]) -> [Verdict] {
-  judged.filter(verdict => window.has(verdict.date) and window.has(verdict.ages_from()))
+  judged.filter(verdict => window.has(verdict.date))
 }
 
 proof fn window_is_covered(case: Case, months: calendar.Months, window: Window) {
@@ -239,9 +240,10 @@ proof fn window_is_covered(case: Case, months: calendar.Months, window: Window) 
 
 proof fn events_add_up(window: Window, known: [Event]) {
   spec counted = within(window, verdicts_of(known))
-  claim counted.size == known.count(event => event.is_in(window) and event.outcome is not :open(_))
+  claim counted.size
+    == known.count(event => window.has(event.date) and event.outcome is not :open(_))
   claim counted.sum(verdict => verdict.points)
-    == known.sum(event => if event.is_in(window) { Int(event.points() else 0) } else { 0 })
+    == known.sum(event => if window.has(event.date) { Int(event.points() else 0) } else { 0 })
 
   if known.size > 0 { events_add_up(window, known[..known.size - 1]) }
 }
@@ -254,7 +256,7 @@ proof fn open_events_add_up(window: Window, known: [Event]) {
 }
 
 proof fn hurting_is_listed(window: Window, rule: Rule, known: [Event]) {
-  claim verdicts_of(known.filter(event => event.is_in(window) and hurts(event, rule)))
+  claim verdicts_of(known.filter(event => window.has(event.date) and hurts(event, rule)))
     == within(window, verdicts_of(known))
       .filter(verdict => not target.reaches(verdict.points, 1, rule.badge))
 

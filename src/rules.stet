@@ -36,11 +36,6 @@ pub spec fn Case.covers(self, months: Months, day: Date) -> Bool {
     and not calendar.is_too_old(day, @review, months, @maturity_days())
 }
 
-// A low rating that was changed is gone once the day that it was first listed for is too old.
-pub spec fn Case.counts(self, months: Months, verdict: Verdict) -> Bool {
-  @covers(months, verdict.date) and @covers(months, verdict.ages_from())
-}
-
 pub spec fn Case.has_window(self, months: Months, window: Window) -> Bool {
   window.months == months
     and time.days_between(window.last, @review) == @maturity_days() + 1
@@ -54,7 +49,7 @@ pub spec fn Case.judged(self) -> [Verdict] {
 }
 
 pub spec fn Case.counted(self, months: Months) -> [Verdict] {
-  @judged().filter(verdict => @counts(months, verdict))
+  @judged().filter(verdict => @covers(months, verdict.date))
 }
 
 pub spec fn Case.open_dates(self) -> [Date] {
@@ -312,13 +307,13 @@ pub spec fn Case.has_warnings(self, prospect: Prospect) -> Bool {
 
 // Whether this really is a mistake, and has the right effect and a right date for each window.
 pub spec fn Case.is_explained(self, window: Window, mistake: Mistake) -> Bool {
-  day = mistake.event.first_listed else mistake.event.date
+  day = mistake.event.date
   is_real = events.verdict_of(mistake.event) is some(verdict)
     and @judged().has(verdict)
     and not target.reaches(verdict.points, 1, @rule.badge)
 
   is_real
-    and (mistake.effect is :counted) == (window.first <= day and mistake.event.date <= window.last)
+    and (mistake.effect is :counted) == (window.first <= day and day <= window.last)
     and (mistake.effect is :too_old) == (day < window.first)
     and mistake.drop_outs.size == @rule.window_months.size
     and every at, stated in mistake.drop_outs {
@@ -345,7 +340,7 @@ pub spec fn Case.may_yet_count(self, day: Date) -> Bool {
 
 pub spec fn Case.lists_all(self, mistakes: [Mistake]) -> Bool {
   every verdict in @judged() {
-    if not target.reaches(verdict.points, 1, @rule.badge) and @may_yet_count(verdict.ages_from()) {
+    if not target.reaches(verdict.points, 1, @rule.badge) and @may_yet_count(verdict.date) {
       any mistake in mistakes { events.verdict_of(mistake.event) == verdict }
     }
   }

@@ -1,16 +1,12 @@
 // What the records say of each order, for claims to measure the code against. It's written from the
 // README's rules, and must share no code with events.stet.
 import time { Date }
-import ./calendar
 import ./events { Measure, Source }
 import ./policy { Policy }
 import ./records { Message, Order, Rating, Records }
-import ./target
 
 // An order or an inquiry that's been judged. One that's still open has no verdict.
-pub spec data Verdict { source: Source, date: Date, points: Int, first_listed: Date? = none }
-
-pub spec fn Verdict.ages_from(self) -> Date { @first_listed else @date }
+pub spec data Verdict { source: Source, date: Date, points: Int }
 
 // Each order gives one verdict or none, and so does each inquiry.
 pub spec fn on_records(
@@ -51,7 +47,7 @@ pub spec fn on_order(
   match measure {
     :dispatch => on_dispatch(source, order, as_of)
     :replies => on_reply(source, order.messages, terms.reply_days, as_of)
-    :ratings => on_rating(source, order.ratings, terms, as_of)
+    :ratings => on_rating(source, order.ratings, as_of)
   }
 }
 
@@ -90,31 +86,12 @@ pub spec fn on_reply(
   }
 }
 
-pub spec fn on_rating(source: Source, ratings: [Rating], terms: Policy, as_of: Date) -> Verdict? {
-  days = ratings.map(rating => rating.given).filter(day => day <= as_of)
-  date = try days.max()
-  points = try stars_on(ratings, date)
-  if not is_low(terms, points) { return Verdict { source, date, points } }
-  first_listed = days.filter(day => day < date and was_listed(ratings, terms, day)).min()
-  Verdict { source, date, points, first_listed }
-}
-
 // Of the ratings that were given on one day, the one that's listed last holds.
-pub spec fn stars_on(ratings: [Rating], day: Date) -> Int? {
-  Int((try ratings.last_where(rating => rating.given == day)).stars)
-}
-
-pub spec fn is_low(terms: Policy, stars: Int) -> Bool {
-  terms.ratings is some(rule) and not target.reaches(stars, 1, rule.badge)
-}
-
-// Whether this day's rating was low, and wasn't too old for every window of the first review.
-pub spec fn was_listed(ratings: [Rating], terms: Policy, day: Date) -> Bool {
-  rule = terms.ratings else return false
-  widest = rule.window_months[rule.window_months.size - 1]
-  stars_on(ratings, day) is some(stars)
-    and is_low(terms, stars)
-    and not calendar.is_too_old(day, terms.reviews[0], widest, rule.wait_days)
+pub spec fn on_rating(source: Source, ratings: [Rating], as_of: Date) -> Verdict? {
+  known = ratings.filter(rating => rating.given <= as_of)
+  date = try known.map(rating => rating.given).max()
+  latest = try known.last_where(rating => rating.given == date)
+  Verdict { source, date, points: latest.stars }
 }
 
 // The date of each event that has begun, and that can still end well or badly.

@@ -54,7 +54,7 @@ pub proof fn windows_are_nested(case: Case, stake: Stake) {
 }
 
 spec fn lost_among(case: Case, months: Months, judged: [Verdict]) -> Int {
-  counted = judged.filter(verdict => case.counts(months, verdict))
+  counted = judged.filter(verdict => case.covers(months, verdict.date))
   counted.size * case.best() - counted.sum(verdict => verdict.points)
 }
 
