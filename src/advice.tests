@@ -380,7 +380,7 @@ fn after_losing(
   date: Date,
   points: Int,
 ) -> Shop {
-  var counted = events.of_measure(entered.records, found.measure, entered.policy, date)
+  var counted = events.of_measure(entered.records, found.measure, entered.policy.reply_days, date)
     .filter(event => found.window.has(event.date))
   rng.shuffle(edit counted)
 

@@ -105,9 +105,9 @@ spec fn date_if_new(fate: Fate) -> Date? {
 spec fn order_fate(case: Case, source: Source, order: Order) -> Fate {
   reply_days = Int(case.shop.policy.reply_days)
   Fate {
-    now: verdicts.on_order(source, order, case.measure, case.shop.policy, case.as_of),
+    now: verdicts.on_order(source, order, case.measure, reply_days, case.as_of),
     open: verdicts.open_order(order, case.measure, reply_days, case.as_of),
-    later: verdicts.on_order(source, order, case.measure, case.shop.policy, case.review),
+    later: verdicts.on_order(source, order, case.measure, reply_days, case.review),
   }
 }
 

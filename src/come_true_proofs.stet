@@ -56,9 +56,9 @@ proof fn orders_are_whole(case: Case, orders: [MapEntry<Text, Order>]) {
   spec reply_days = Int(case.shop.policy.reply_days)
   claim is_made_of(
     order_fates(case, orders),
-    verdicts.on_orders(orders, case.measure, case.shop.policy, case.as_of),
+    verdicts.on_orders(orders, case.measure, reply_days, case.as_of),
     verdicts.open_orders(orders, case.measure, reply_days, case.as_of),
-    verdicts.on_orders(orders, case.measure, case.shop.policy, case.review),
+    verdicts.on_orders(orders, case.measure, reply_days, case.review),
   )
 
   if orders.last() is some(last) {

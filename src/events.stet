@@ -1,7 +1,6 @@
 // Turns the records into the events that each measure counts.
 import time { Date }
 import ./calendar { OffCalendar }
-import ./policy { Policy }
 import ./records { Message, Order, Rating, Records, Stars }
 import ./target { Points }
 import ./verdicts { Verdict }
@@ -62,21 +61,20 @@ pub spec fn open_dates_of(events: [Event]) -> [Date] {
 }
 
 // Returns the events of one measure as they stood on the day `as_of`.
-pub fn of_measure(records: Records, measure: Measure, terms: Policy, as_of: Date) -> List<Event> {
+pub fn of_measure(records: Records, measure: Measure, reply_days: u32, as_of: Date) -> List<Event> {
   // An order counts at most once in each measure.
   claim if succeeds {
     every id: Text { result.count(event => event.source == :order(id)) <= 1 }
   }
 
   claim if succeeds {
-    verdicts_of(result) == verdicts.on_records(records, measure, terms, as_of)
+    verdicts_of(result) == verdicts.on_records(records, measure, reply_days, as_of)
   }
 
   claim if succeeds {
-    open_dates_of(result) == verdicts.open_dates(records, measure, terms.reply_days, as_of)
+    open_dates_of(result) == verdicts.open_dates(records, measure, reply_days, as_of)
   }
 
-  reply_days = terms.reply_days
   var events = List<Event>()
   events.reserve(records.orders.size)
   for id, order in records.orders {
@@ -84,8 +82,9 @@ pub fn of_measure(records: Records, measure: Measure, terms: Policy, as_of: Date
       events.count(event => event.source == :order(other)) <= Int(not _rest.has(other))
     }
 
-    invariant verdicts_of(events) + verdicts.on_orders(_rest.entry_list(), measure, terms, as_of)
-      == verdicts.on_orders(records.orders.entry_list(), measure, terms, as_of)
+    invariant verdicts_of(events)
+        + verdicts.on_orders(_rest.entry_list(), measure, reply_days, as_of)
+      == verdicts.on_orders(records.orders.entry_list(), measure, reply_days, as_of)
 
     invariant open_dates_of(events)
         + verdicts.open_orders(_rest.entry_list(), measure, reply_days, as_of)
@@ -103,7 +102,7 @@ pub fn of_measure(records: Records, measure: Measure, terms: Policy, as_of: Date
   if measure is :replies {
     for id, messages in records.inquiries {
       invariant verdicts_of(events) + verdicts.on_inquiries(_rest.entry_list(), reply_days, as_of)
-        == verdicts.on_records(records, measure, terms, as_of)
+        == verdicts.on_records(records, measure, reply_days, as_of)
 
       invariant open_dates_of(events)
           + verdicts.open_inquiries(_rest.entry_list(), reply_days, as_of)

@@ -1,11 +1,9 @@
-import ./fixtures { day, policy_of, shipped, unshipped, usual_rule }
-
-fn replies_within(reply_days: u32) -> Policy { Policy { ..policy_of(usual_rule()), reply_days } }
+import ./fixtures { day, shipped, unshipped }
 
 // Returns the date and the outcome of each event that one order gives.
 fn judged(measure: Measure, take order: Order, as_of: Str) -> List<(Date, Outcome)> {
   shop = Records { orders: Map.of_pairs([("mug", order)]) }
-  of_measure(shop, measure, replies_within(1), day(as_of)).map(event => (event.date, event.outcome))
+  of_measure(shop, measure, 1, day(as_of)).map(event => (event.date, event.outcome))
 }
 
 const due = day("2026-03-10")
@@ -58,14 +56,14 @@ test "a conversation counts once, from its first message to its first answer" {
 test "an inquiry counts in replies alone" {
   message = Message { received: day("2026-03-08"), answered: day("2026-03-11") }
   shop = Records { inquiries: Map.of_pairs([("ann", [message])]) }
-  expect of_measure(shop, :replies, replies_within(2), day("2026-04-01")) == [
+  expect of_measure(shop, :replies, 2, day("2026-04-01")) == [
     Event {
       source: :inquiry("ann"),
       date: message.received,
       outcome: :late(due, message.answered),
     },
   ]
-  expect of_measure(shop, each(:dispatch, :ratings), replies_within(2), day("2026-04-01")) == []
+  expect of_measure(shop, each(:dispatch, :ratings), 2, day("2026-04-01")) == []
 }
 
 test "a changed rating counts once, with the date and the stars of its latest" {
@@ -84,5 +82,5 @@ test "a changed rating counts once, with the date and the stars of its latest" {
 test "a reply that would be due after the calendar ends is reported" {
   last_day = day("9999-12-31")
   shop = Records { inquiries: Map.of_pairs([("ann", [Message { received: last_day }])]) }
-  expect of_measure(shop, :replies, replies_within(1), last_day) fails OffCalendar {}
+  expect of_measure(shop, :replies, 1, last_day) fails OffCalendar {}
 }

@@ -4,7 +4,6 @@ import time { Date }
 import ./calendar { Months }
 import ./events { Event, Measure, Source, missed_every_date }
 import ./outlook { Need, Outlook, Prospect }
-import ./policy { Policy }
 import ./records { Message, Order, Rating, Records }
 import ./recovery { Goal }
 import ./review { Assessment }
@@ -64,7 +63,7 @@ pub proof fn no_order_counts_twice(case: Case, months: Months, id: Text) {
 
   spec entered = case.shop.records
   spec reply_days = Int(case.shop.policy.reply_days)
-  orders_differ(entered.orders.entry_list(), case.measure, case.shop.policy, case.as_of, id)
+  orders_differ(entered.orders.entry_list(), case.measure, reply_days, case.as_of, id)
   prove times_in(verdicts.on_inquiries(entered.inquiries.entry_list(), reply_days, case.as_of), id)
     == 0
   prove times_in(case.judged(), id) <= 1
@@ -80,15 +79,15 @@ pub proof fn no_date_moves(
   id: Text,
   order: Order,
   measure: Measure,
-  terms: Policy,
+  reply_days: Int,
   sooner: Date,
   later: Date,
 ) {
   require measure is not :ratings
     or every rating in order.ratings { (rating.given <= sooner) == (rating.given <= later) }
 
-  claim if verdicts.on_order(:order(id), order, measure, terms, sooner) is some(before)
-      and verdicts.on_order(:order(id), order, measure, terms, later) is some(after) {
+  claim if verdicts.on_order(:order(id), order, measure, reply_days, sooner) is some(before)
+      and verdicts.on_order(:order(id), order, measure, reply_days, later) is some(after) {
     before.date == after.date
   }
 }
@@ -231,16 +230,9 @@ proof fn orders_stay(case: Case, months: Months, orders: [MapEntry<Text, Order>]
 
   require case.as_of <= case.review, every entry in orders { has_no_news(entry.value, case.as_of) }
 
-  claim judged_in(
-    case,
-    months,
-    verdicts.on_orders(orders, case.measure, case.shop.policy, case.review),
-  )
-    == judged_in(
-      case,
-      months,
-      verdicts.on_orders(orders, case.measure, case.shop.policy, case.as_of),
-    ) + open_in(case, months, verdicts.open_orders(orders, case.measure, reply_days, case.as_of))
+  claim judged_in(case, months, verdicts.on_orders(orders, case.measure, reply_days, case.review))
+    == judged_in(case, months, verdicts.on_orders(orders, case.measure, reply_days, case.as_of))
+      + open_in(case, months, verdicts.open_orders(orders, case.measure, reply_days, case.as_of))
 
   if orders.size > 0 {
     orders_stay(case, months, orders[..orders.size - 1])
@@ -250,8 +242,8 @@ proof fn orders_stay(case: Case, months: Months, orders: [MapEntry<Text, Order>]
 
 proof fn order_stays(case: Case, months: Months, source: Source, order: Order) {
   spec reply_days = Int(case.shop.policy.reply_days)
-  spec now = verdicts.on_order(source, order, case.measure, case.shop.policy, case.as_of)
-  spec later = verdicts.on_order(source, order, case.measure, case.shop.policy, case.review)
+  spec now = verdicts.on_order(source, order, case.measure, reply_days, case.as_of)
+  spec later = verdicts.on_order(source, order, case.measure, reply_days, case.review)
   spec open = verdicts.open_order(order, case.measure, reply_days, case.as_of)
 
   require case.as_of <= case.review, has_no_news(order, case.as_of)
@@ -282,7 +274,7 @@ proof fn inquiries_stay(case: Case, months: Months, inquiries: [MapEntry<Text, L
 proof fn orders_differ(
   orders: [MapEntry<Text, Order>],
   measure: Measure,
-  terms: Policy,
+  reply_days: Int,
   as_of: Date,
   id: Text,
 ) {
@@ -290,11 +282,11 @@ proof fn orders_differ(
     every before in 0..at { orders[before].key != orders[at].key }
   }
 
-  claim times_in(verdicts.on_orders(orders, measure, terms, as_of), id)
+  claim times_in(verdicts.on_orders(orders, measure, reply_days, as_of), id)
     <= Int(any entry in orders { entry.key == id })
 
   if orders.size > 0 {
-    orders_differ(orders[..orders.size - 1], measure, terms, as_of, id)
+    orders_differ(orders[..orders.size - 1], measure, reply_days, as_of, id)
   }
 }
 
@@ -321,7 +313,9 @@ proof fn assessed_is_fair(case: Case, found: Assessment) {
     } by {
       if events.verdict_of(event) is some(verdict) {
         prove hurting.has(verdict)
-        late_is_overdue(case.shop.records, case.shop.policy, verdict, case.review, case.as_of)
+        late_is_overdue(
+          case.shop.records, case.shop.policy.reply_days, verdict, case.review, case.as_of,
+        )
       }
     }
   }
@@ -329,12 +323,12 @@ proof fn assessed_is_fair(case: Case, found: Assessment) {
 
 proof fn late_is_overdue(
   entered: Records,
-  terms: Policy,
+  reply_days: Int,
   verdict: Verdict,
   date: Date,
   as_of: Date,
 ) {
-  require verdicts.on_records(entered, :dispatch, terms, as_of).has(verdict)
+  require verdicts.on_records(entered, :dispatch, reply_days, as_of).has(verdict)
   require verdict.points != 1, verdict.date < date
 
   claim is_overdue(entered, verdict.source, date, as_of)

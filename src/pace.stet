@@ -38,7 +38,7 @@ pub fn pace_of(shop: Shop, measure: Measure, chosen: ChosenPaces, today: Date) -
     result.measure == measure and suppositions.is_pace(shop, today, chosen, result)
   }
 
-  known = events.of_measure(shop.records, measure, shop.policy, today)
+  known = events.of_measure(shop.records, measure, shop.policy.reply_days, today)
   in_hand = known.count(event => today < event.date)
   proof dates_add_up(known, date => today < date)
   if chosen.get(measure) is some(count) { return Pace { measure, count, days: 30, in_hand } }

@@ -121,7 +121,7 @@ fn gather_one(shop: Shop, measure: Measure, rule: Rule, date: Date, as_of: Date)
     result.is_for(Case { shop, measure, rule, review: date, as_of })
   }
 
-  known = events.of_measure(shop.records, measure, shop.policy, as_of)
+  known = events.of_measure(shop.records, measure, shop.policy.reply_days, as_of)
   candidates = rule.window_months.map(months => {
     window = calendar.window_before(date, months, shop.policy.maturity_days(measure, rule))
     Candidate { window, tally: count_in(window, known), open: open_in(window, known) }

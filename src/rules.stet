@@ -45,7 +45,7 @@ pub spec fn Case.has_window(self, months: Months, window: Window) -> Bool {
 }
 
 pub spec fn Case.judged(self) -> [Verdict] {
-  verdicts.on_records(@shop.records, @measure, @shop.policy, @as_of)
+  verdicts.on_records(@shop.records, @measure, @shop.policy.reply_days, @as_of)
 }
 
 pub spec fn Case.counted(self, months: Months) -> [Verdict] {

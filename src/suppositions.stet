@@ -39,7 +39,7 @@ spec fn events_dated(
   is_wanted: fn(Date) -> Bool,
 ) -> Int {
   Shop { records, policy } = entered
-  judged = verdicts.on_records(records, measure, policy, today)
+  judged = verdicts.on_records(records, measure, policy.reply_days, today)
   open = verdicts.open_dates(records, measure, policy.reply_days, today)
   judged.count(verdict => is_wanted(verdict.date)) + open.count(is_wanted)
 }

@@ -2,7 +2,6 @@
 // README's rules, and must share no code with events.stet.
 import time { Date }
 import ./events { Measure, Source }
-import ./policy { Policy }
 import ./records { Message, Order, Rating, Records }
 
 // An order or an inquiry that's been judged. One that's still open has no verdict.
@@ -12,21 +11,21 @@ pub spec data Verdict { source: Source, date: Date, points: Int }
 pub spec fn on_records(
   records: Records,
   measure: Measure,
-  terms: Policy,
+  reply_days: Int,
   as_of: Date,
 ) -> [Verdict] {
-  orders = on_orders(records.orders.entry_list(), measure, terms, as_of)
+  orders = on_orders(records.orders.entry_list(), measure, reply_days, as_of)
   if measure is not :replies { return orders }
-  orders + on_inquiries(records.inquiries.entry_list(), terms.reply_days, as_of)
+  orders + on_inquiries(records.inquiries.entry_list(), reply_days, as_of)
 }
 
 pub spec fn on_orders(
   orders: [MapEntry<Text, Order>],
   measure: Measure,
-  terms: Policy,
+  reply_days: Int,
   as_of: Date,
 ) -> [Verdict] {
-  orders.filter_map(entry => on_order(:order(entry.key), entry.value, measure, terms, as_of))
+  orders.filter_map(entry => on_order(:order(entry.key), entry.value, measure, reply_days, as_of))
 }
 
 pub spec fn on_inquiries(
@@ -41,12 +40,12 @@ pub spec fn on_order(
   source: Source,
   order: Order,
   measure: Measure,
-  terms: Policy,
+  reply_days: Int,
   as_of: Date,
 ) -> Verdict? {
   match measure {
     :dispatch => on_dispatch(source, order, as_of)
-    :replies => on_reply(source, order.messages, terms.reply_days, as_of)
+    :replies => on_reply(source, order.messages, reply_days, as_of)
     :ratings => on_rating(source, order.ratings, as_of)
   }
 }
