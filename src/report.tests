@@ -70,6 +70,38 @@ test "a * has its footnote, whether it's only in the forecast or only in the his
   expect text.contains("\n* The window was widened for low volume.\n")
 }
 
+test "under a widened forecast, a mistake leads with the wider window's drop-out date" {
+  dispatch = Rule {
+    badge: goal("95%"),
+    probation: goal("80%"),
+    window_months: [1, 12],
+    widen_below: 20,
+  }
+
+  terms = Policy { reviews: [day("2027-01-01")], dispatch }
+  var entered = shop_of(on_time(2, "2026-12-10"), terms)
+  entered.records.orders["late1"] = shipped("2026-11-10", "2026-11-12")
+  expect report_on("2027-01-08", entered) == """
+    Standing on 2027-01-08: probation, by the review of 2027-01-01
+      Dispatch: below the probation line
+        order late1, due 2026-11-10, sent 2026-11-12
+
+    Review             Standing   Dispatch
+    2027-01-01         probation  2/3 (66.6%)*
+    2027-02-01 so far  probation  2/3 (66.6%)*
+    * The window was widened for low volume.
+
+    Dispatch at the review of 2027-02-01
+      Counts orders due from 2026-02-01 to 2027-01-31 (widened to 12 months)
+      So far: 2/3 (66.6%), below the probation line (target 95%, probation below 80%)
+      To avoid probation: 2 more on-time orders, due from 2026-02-01 to 2027-01-31
+      To meet the target: 17 more on-time orders, due from 2026-02-01 to 2027-01-31
+      Hurting: order late1, due 2026-11-10, sent 2026-11-12
+        Drops out on 2027-12-01, or 2027-02-01 if the window is shortened to 1 month
+
+    """
+}
+
 test "a near miss isn't rounded up to the target" {
   orders = on_time(1808, "2026-05-10") + late(201, "2026-05-10")
   expect report_on("2026-05-20", shop_of(orders)).contains("1808/2009 (89.9%), below target")
