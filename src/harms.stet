@@ -127,6 +127,18 @@ pub proof fn no_change_reaches_back(source: Source, ratings: [Rating], review: D
   claim verdicts.on_rating(source, ratings, review) == verdicts.on_rating(source, by_then, review)
 }
 
+// The first date that I'm given for a mistake never contradicts the forecast. It's that review or
+// an earlier one just if the mistake is out by then.
+pub proof fn no_drop_out_is_promised_early(entered: Shop, today: Date, not_before: Date?) {
+  claim if Outlook.of(entered, today, not_before) returns view {
+    every prospect in view.forecast.prospects {
+      every mistake in prospect.mistakes {
+        (mistake.drop_outs[0].review <= view.forecast.date) == (mistake.effect is :too_old)
+      }
+    }
+  }
+}
+
 // A review that's been held never counted on anything that was still open.
 pub proof fn nothing_is_open_at_a_review(case: Case, months: Months) {
   require case.as_of == case.review

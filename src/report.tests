@@ -208,6 +208,16 @@ test "every standing, number and drop-out date reaches its place in the report" 
   }
 }
 
+test "the first drop-out date is after the forecast unless the mistake is out by then" (seed: u64) {
+  view = each(samples.random_question(seed), samples.risky_question(seed)).ask()
+  lines = render(view).lines()
+  for at, line in lines {
+    dates = line.strip_prefix("    Drops out on ") else continue
+    is_out = day(dates.cut(',').0) <= view.forecast.date
+    expect is_out == lines[at - 1].starts_with("  Out by then: ")
+  }
+}
+
 test "a target that's out of reach" {
   terms = policy_of(Rule { ..usual_rule(), badge: goal("100%") })
   expect report_on("2026-05-20", shop_of(late(1, "2026-05-10"), terms))
