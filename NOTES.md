@@ -25,6 +25,8 @@ None.
 11. An order that was rated just once counts with those stars, and from that day alone.
 12. A change of rating never alters a review that was held before the day of the change.
 13. What a review finds in an order's ratings depends only on the latest one given by then.
+14. A mistake that's marked "Hurting" never leads with a drop-out date on or before the review that's
+    forecast.
 
 ## Other rules
 - The number needed is the smallest, and assumes no new mistakes.

@@ -85,6 +85,8 @@ messages for each conversation that has no order.
 - **A changed rating** counts as a fresh one, whatever came before. It matures afresh, and while it
   waits the order has no rating in the score. If it's low, it's a new mistake with its own drop-out
   dates. Reviews from before the change stay as they were.
+- **Drop-out dates.** A mistake leads with its date for the window that the forecast uses. The other
+  windows follow, shortest first, as "shortened" or "widened".
 - **A mistake never comes back** once it has dropped out of the widest window, unless its order is
   rated again or its agreed date is extended.
 - **Maturity.** An event counts once the day of its deadline or rating, and `wait_days` more, have
@@ -184,7 +186,8 @@ pub fn is_on_course(shop_json: [u8], today: Date) -> Bool {
 
 A `Shop` can also be built directly, from a `Policy` and `Records`. Each prospect has its
 warnings in `probation_warning` and `badge_warning`. A rating's `Event` has the day of its latest
-rating in `date`.
+rating in `date`. A `Mistake` has its `drop_outs` in the report's order, so the first is for the
+forecast's window.
 
 `Lookahead.of(shop, today, 3)` gives the `paces`, the next three `reviews` and the `badge_spells`.
 To set a pace, add an argument such as `ChosenPaces { orders: 5 }`.
@@ -213,6 +216,8 @@ Proved of the history and the forecast (`Outlook.of`), for every shop, day and r
 - Each listed mistake is a real one, and every known mistake that a coming review could count is
   listed. Its drop-out date for a window is the first coming review at which it's too old, and it
   stays too old for that window and any shorter one.
+- A mistake's first drop-out date is for the forecast's window. It's after the review that's forecast,
+  unless the mistake is out by then.
 - What a review finds in an order's ratings is just the stars and the day of the latest one given by
   then. No earlier or later rating affects it.
 

@@ -1,9 +1,9 @@
 // What must never happen to a seller, whatever the counting rules are. These would catch a rule in
 // verdicts.stet or rules.stet that's as wrong as the code.
 import time { Date }
-import ./calendar { Months }
+import ./calendar { Months, Window }
 import ./events { Event, Measure, Source, missed_every_date }
-import ./outlook { Need, Outlook, Prospect }
+import ./outlook { Mistake, Need, Outlook, Prospect }
 import ./records { Message, Order, Rating, Records }
 import ./recovery { Goal }
 import ./review { Assessment }
@@ -134,6 +134,17 @@ pub proof fn no_drop_out_is_promised_early(entered: Shop, today: Date, not_befor
     every prospect in view.forecast.prospects {
       every mistake in prospect.mistakes {
         (mistake.drop_outs[0].review <= view.forecast.date) == (mistake.effect is :too_old)
+      }
+    }
+  } by {
+    if Outlook.of(entered, today, not_before) returns view {
+      prove every prospect in view.forecast.prospects {
+        every mistake in prospect.mistakes {
+          (mistake.drop_outs[0].review <= view.forecast.date) == (mistake.effect is :too_old)
+        }
+      } by {
+        spec case = rules.case_of(entered, prospect.assessment, view.forecast.date, today)
+        first_date_agrees(case, prospect.assessment.window, mistake)
       }
     }
   }
@@ -357,6 +368,19 @@ proof fn sources_agree(listed: [Event], id: Text) {
     == times_in(events.verdicts_of(listed), id)
 
   if listed.size > 0 { sources_agree(listed[..listed.size - 1], id) }
+}
+
+proof fn first_date_agrees(case: Case, window: Window, mistake: Mistake) {
+  require case.as_of < case.review, calendar.is_review_day(case.shop.policy.reviews, case.review)
+  require case.has_window(window.months, window), case.is_explained(window, mistake)
+
+  claim (mistake.drop_outs[0].review <= case.review) == (mistake.effect is :too_old)
+
+  spec day = mistake.event.date
+  prove mistake.drop_outs[0].months == window.months
+  prove case.covers(window.months, window.last)
+  prove (day < window.first)
+    == calendar.is_too_old(day, case.review, window.months, case.maturity_days())
 }
 
 proof fn warned_has_no_surprise(case: Case, prospect: Prospect) {

@@ -342,7 +342,8 @@ test "every mistake that can still count is listed, and drops out on its date" (
       expect mistake.event.date == expected[position].date
       expect (mistake.effect is :counted) == found.hurting.has(mistake.event)
       expect (mistake.effect is :not_mature) == (mistake.event.date > found.window.last)
-      expect mistake.drop_outs.map(drop_out => drop_out.months) == widths
+      expect mistake.drop_outs.map(drop_out => drop_out.months)
+        == widths.sorted_by(months => months != found.window.months)
       for drop_out in mistake.drop_outs {
         gone = later.first_where(held => {
           plus(mistake.event.date, wait) < months_before(held.date, drop_out.months)
@@ -351,7 +352,8 @@ test "every mistake that can still count is listed, and drops out on its date" (
         expect drop_out.review == gone?.date
       }
 
-      gone_for_good = mistake.drop_outs[mistake.drop_outs.size - 1].review
+      gone_for_good = mistake.drop_outs.map(drop_out => drop_out.review).max()
+        else panic("every window has a date")
       for held in later.filter(held => held.date >= gone_for_good) {
         expect not is_back(asked, mistake.event, held.assessments[at])
       }

@@ -32,7 +32,8 @@ pub type Need =
   | too_late(count: i128)                              // That many can no longer mature in time.
   | out_of_reach                                       // No number would do.
 
-// There's a drop-out for each of the rule's windows. After the last one, it's gone for good.
+// There's a drop-out for each of the rule's windows: first the one that the forecast uses, and then
+// the others from the shortest. After the widest one's, it's gone for good.
 pub data Mistake { event: Event, effect: Effect, drop_outs: List<DropOut> } where drop_outs.size > 0
 
 // What the forecast review makes of a mistake.
@@ -302,8 +303,9 @@ fn list_mistakes(
   recent =
     evidence.events.filter(event => since <= event.date and review.hurts(event, evidence.rule))
   maturity_days = shop.policy.maturity_days(evidence.measure, evidence.rule)
+  widths = [window.months] + evidence.rule.window_months.filter(months => months != window.months)
   oldest_first(recent).map(event => {
-    drop_outs = evidence.rule.window_months.map(months => DropOut {
+    drop_outs = widths.map(months => DropOut {
       months,
       review: calendar.drop_out(shop.policy.reviews, today, event.date, months, maturity_days),
     })

@@ -46,8 +46,8 @@ test "mistakes are listed from the last review's window on, with the dates that 
   mistakes = prospect_on("2026-06-20", shop_of(dates.map(unshipped), terms)).mistakes
   expect mistakes.map(mistake => mistake.effect) == [:too_old, :counted, :not_mature]
   expect mistakes[1].drop_outs == [
-    DropOut { months: 1, review: day("2026-07-01") },
     DropOut { months: 3, review: day("2026-09-01") },
+    DropOut { months: 1, review: day("2026-07-01") },
   ]
 }
 

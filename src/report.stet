@@ -209,9 +209,11 @@ fn warning_text(warning: Warning, stake: Stake, measure: Measure) -> Text {
 }
 
 fn drop_out_text(mistake: Mistake) -> Text {
-  var text = "Drops out on {mistake.drop_outs[0].review}"
-  for wider in mistake.drop_outs[1..] {
-    text.add(", or {wider.review} if the window is widened to {wider.months} months")
+  expected = mistake.drop_outs[0]
+  var text = "Drops out on {expected.review}"
+  for other in mistake.drop_outs[1..] {
+    change = if other.months < expected.months { "shortened" } else { "widened" }
+    text.add(", or {other.review} if the window is {change} to {counted(other.months, "month")}")
   }
 
   text

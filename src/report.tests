@@ -28,9 +28,9 @@ test "a shop on probation" {
       To avoid probation: 3 more on-time orders, due from 2026-04-01 to 2026-06-30
       To meet the target: 10 more on-time orders, due from 2026-06-01 to 2026-06-30
       Hurting: order 0, due 2026-05-10, not sent
-        Drops out on 2026-07-01, or 2026-09-01 if the window is widened to 3 months
+        Drops out on 2026-09-01, or 2026-07-01 if the window is shortened to 1 month
       Hurting: order 1, due 2026-05-10, not sent
-        Drops out on 2026-07-01, or 2026-09-01 if the window is widened to 3 months
+        Drops out on 2026-09-01, or 2026-07-01 if the window is shortened to 1 month
       Still open: order 5, due 2026-06-25
 
     """

@@ -305,7 +305,8 @@ pub spec fn Case.has_warnings(self, prospect: Prospect) -> Bool {
   @is_warned(:probation, prospect.probation_warning) and @is_warned(:badge, prospect.badge_warning)
 }
 
-// Whether this really is a mistake, and has the right effect and a right date for each window.
+// Whether this really is a mistake, and has the right effect and a right date for each window,
+// starting with the forecast's.
 pub spec fn Case.is_explained(self, window: Window, mistake: Mistake) -> Bool {
   day = mistake.event.date
   is_real = events.verdict_of(mistake.event) is some(verdict)
@@ -315,17 +316,17 @@ pub spec fn Case.is_explained(self, window: Window, mistake: Mistake) -> Bool {
   is_real
     and (mistake.effect is :counted) == (window.first <= day and day <= window.last)
     and (mistake.effect is :too_old) == (day < window.first)
-    and mistake.drop_outs.size == @rule.window_months.size
-    and every at, stated in mistake.drop_outs {
-      stated.months == @rule.window_months[at]
-        and calendar.is_drop_out(
-          @shop.policy.reviews,
-          @as_of,
-          day,
-          stated.months,
-          @maturity_days(),
-          stated.review,
-        )
+    and mistake.drop_outs.map(stated => stated.months)
+      == [window.months] + @rule.window_months.filter(months => months != window.months)
+    and every stated in mistake.drop_outs {
+      calendar.is_drop_out(
+        @shop.policy.reviews,
+        @as_of,
+        day,
+        stated.months,
+        @maturity_days(),
+        stated.review,
+      )
     }
 }
 

@@ -43,9 +43,9 @@ test "one more order would restore the badge, but three would lose it" {
       To meet the target: 1 more on-time order, due from 2026-04-01 to 2026-06-30
       Take care: 3 new on-time orders would give 8/10 (80.0%) over 1 month, below target; 13 or more would meet it
       Hurting: order late1, due 2026-06-08, sent 2026-06-09
-        Drops out on 2026-08-01, or 2026-10-01 if the window is widened to 3 months
+        Drops out on 2026-10-01, or 2026-08-01 if the window is shortened to 1 month
       Hurting: order late2, due 2026-06-08, sent 2026-06-09
-        Drops out on 2026-08-01, or 2026-10-01 if the window is widened to 3 months
+        Drops out on 2026-10-01, or 2026-08-01 if the window is shortened to 1 month
 
     """
 }
@@ -66,9 +66,9 @@ test "a shop that's on target is warned of probation, and then of the target" {
       Take care: 2 new on-time orders, besides 1 still open, would give 8/10 (80.0%) over 1 month, below the probation line; 6 or more would avoid it
       Take care: 2 new on-time orders, besides 1 still open, would give 8/10 (80.0%) over 1 month, below target; 12 or more would meet it
       Hurting: order late1, due 2026-06-08, sent 2026-06-09
-        Drops out on 2026-08-01, or 2026-10-01 if the window is widened to 3 months
+        Drops out on 2026-10-01, or 2026-08-01 if the window is shortened to 1 month
       Hurting: order late2, due 2026-06-08, sent 2026-06-09
-        Drops out on 2026-08-01, or 2026-10-01 if the window is widened to 3 months
+        Drops out on 2026-10-01, or 2026-08-01 if the window is shortened to 1 month
       Still open: order o1, due 2026-06-20
 
     """
@@ -136,7 +136,7 @@ test "five-star ratings can cost the target, until the windows close" {
       So far: 4.80 from 10, on target (target 4.8)
       Take care: 3 new five-star ratings would give 4.50 from 4 over 1 month, below target; 9 or more would meet it
       Hurting: order b1, 3 stars, rated 2026-06-05
-        Drops out on 2026-08-01, or 2026-10-01 if the window is widened to 3 months
+        Drops out on 2026-10-01, or 2026-08-01 if the window is shortened to 1 month
 
     """
 
@@ -151,7 +151,7 @@ test "five-star ratings can cost the target, until the windows close" {
       Counts ratings given from 2026-03-29 to 2026-06-27 (widened to 3 months)
       So far: 4.80 from 10, on target (target 4.8)
       Hurting: order b1, 3 stars, rated 2026-06-05
-        Drops out on 2026-08-01, or 2026-10-01 if the window is widened to 3 months
+        Drops out on 2026-10-01, or 2026-08-01 if the window is shortened to 1 month
 
     """
 }
@@ -173,9 +173,9 @@ test "the window that fails can be a middle one" {
       So far: 10/12 (83.3%), on target (target 75%)
       Take care: 2 new on-time orders would give 4/6 (66.6%) over 2 months, below target; 4 or more would meet it
       Hurting: order mlate1, due 2026-05-11, sent 2026-05-12
-        Drops out on 2026-07-01, or 2026-08-01 if the window is widened to 2 months, or 2026-09-01 if the window is widened to 3 months
+        Drops out on 2026-09-01, or 2026-07-01 if the window is shortened to 1 month, or 2026-08-01 if the window is shortened to 2 months
       Hurting: order late1, due 2026-06-08, sent 2026-06-09
-        Drops out on 2026-08-01, or 2026-09-01 if the window is widened to 2 months, or 2026-10-01 if the window is widened to 3 months
+        Drops out on 2026-10-01, or 2026-08-01 if the window is shortened to 1 month, or 2026-09-01 if the window is shortened to 2 months
 
     """
 }
