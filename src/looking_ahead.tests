@@ -1,11 +1,12 @@
 // The section that looks ahead, in full, for a few shops.
-import ./fixtures { day, goal, on_time, policy_of, shipped, shop_of, unshipped }
+import ./fixtures { day, goal, good_order, on_time, policy_of, shipped, shop_of, unshipped }
 import ./lookahead { Lookahead, ReviewCount }
 import ./outlook { Outlook }
 import ./pace { ChosenPaces }
 import ./policy { Policy, Rule }
 import ./records { Message, Order, Rating }
 import ./report
+import ./samples { plus }
 import ./shop { Shop }
 
 const potter: [u8] = embed "../examples/potter.json"
@@ -88,6 +89,49 @@ test "orders in hand are part of the pace" {
       2026-09-01: badge
         Dispatch: 6/6 (100.0%) over 2 months, on target, 1 slip to spare
       Badge: 2026-07-01, 2026-09-01
+
+    """
+}
+
+test "orders that are due next December leave this spring as it was" {
+  dispatch = Rule { badge: goal("95%"), probation: goal("80%"), window_months: [1], minimum: 5 }
+  usual = List.filled_by(30, at => good_order(plus(day("2026-10-13"), 3 * at)))
+  december =
+    List.filled(each(0, 30), Order { placed: day("2027-01-05"), ship_by: day("2027-12-10") })
+  entered = shop_of(usual + december, Policy { reviews: [day("2027-01-01")], dispatch })
+  expect section_on("2027-01-08", entered, 4) == """
+    Looking ahead, if all goes well
+      Pace: 30 orders in 88 days
+      2027-02-01: badge
+        Dispatch: 10/10 (100.0%) over 1 month, on target, 0 slips to spare
+      2027-03-01: badge
+        Dispatch: 10/10 (100.0%) over 1 month, on target, 0 slips to spare
+      2027-04-01: badge
+        Dispatch: 10/10 (100.0%) over 1 month, on target, 0 slips to spare
+      2027-05-01: badge
+        Dispatch: 11/11 (100.0%) over 1 month, on target, 0 slips to spare
+      Badge: 2027-02-01 to 2027-05-01
+
+    """
+}
+
+test "more orders in hand than a stretch of 30 days has new ones take none from the next" {
+  dispatch = Rule { badge: goal("95%"), probation: goal("80%"), window_months: [1] }
+
+  // These are due 30 and 31 days after today.
+  in_hand = List.filled(4, unshipped("2027-02-07")) + [unshipped("2027-02-08")]
+  terms = Policy { reviews: [day("2027-01-01")], dispatch }
+  entered = shop_of(on_time(1, "2026-12-10") + in_hand, terms)
+  expect section_on("2027-01-08", entered, 3, ChosenPaces { orders: 3 }) == """
+    Looking ahead, if all goes well
+      Pace: 3 orders in 30 days
+      2027-02-01: no badge
+        Dispatch: none over 1 month, too few to judge
+      2027-03-01: badge
+        Dispatch: 6/6 (100.0%) over 1 month, on target, 0 slips to spare
+      2027-04-01: badge
+        Dispatch: 3/3 (100.0%) over 1 month, on target, 0 slips to spare
+      Badge: 2027-03-01 to 2027-04-01
 
     """
 }
