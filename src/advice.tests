@@ -7,6 +7,7 @@ import ./events { Event, Measure }
 import ./fixtures { good_order }
 import ./lookahead { Lookahead }
 import ./outlook { Forecast, Need, Outlook, Prospect }
+import ./pace { Pace }
 import ./records { Message, Order, Rating }
 import ./recovery { Goal }
 import ./review { Assessment }
@@ -299,6 +300,32 @@ fn enter_good(edit entered: Shop, measure: Measure, id: Str, date: Date) {
   }
 }
 
+// Days 1 to 30 after today are the first stretch, days 31 to 60 the second, and so on.
+fn stretch_of(date: Date, today: Date) -> Int { time.days_between(today, date).ceil_div(30) }
+
+// Returns the dates of the new events through `last`. They come one at a time, and each is left out
+// if an order in hand that's due in its stretch hasn't yet taken the place of another.
+fn supposed_dates(asked: AheadQuestion, pace: Pace, last: Date) -> List<Date> {
+  today = asked.today
+  var in_hand = events.of_measure(
+    asked.shop.records, pace.measure, asked.shop.policy.reply_days, today,
+  ).map(event => stretch_of(event.date, today))
+  var dates = List<Date>(), k = 1
+  while pace.count > 0 {
+    date = plus(today, (k * pace.days).ceil_div(pace.count))
+    if date > last { break }
+    if in_hand.find(stretch_of(date, today)) is some(at) {
+      _ = in_hand.remove(at)
+    } else {
+      dates.push(date)
+    }
+
+    k += 1
+  }
+
+  dates
+}
+
 // Returns the shop as it would be by the last review, if just what was supposed had happened.
 fn gone_well(asked: AheadQuestion, view: Lookahead) -> Shop {
   var entered = rewound(asked.shop, asked.today)
@@ -308,12 +335,8 @@ fn gone_well(asked: AheadQuestion, view: Lookahead) -> Shop {
 
   last = view.reviews[view.reviews.size - 1].date
   for pace in view.paces {
-    var k = pace.in_hand + 1
-    while pace.count > 0 {
-      date = plus(asked.today, (k * pace.days).ceil_div(pace.count))
-      if date > last { break }
-      enter_good(edit entered, pace.measure, "new {pace.measure} {k}", date)
-      k += 1
+    for at, date in supposed_dates(asked, pace, last) {
+      enter_good(edit entered, pace.measure, "new {pace.measure} {at}", date)
     }
   }
 
@@ -337,6 +360,30 @@ test "if just the supposed events come and all go well, each real review is as s
         == shown.margins
           .map(margin => margin.assessment)
           .map(found => (found.measure, found.window, found.tally, found.grade))
+    }
+  }
+}
+
+test "taking more orders changes no score whose windows miss their stretch" (seed: u64) {
+  var rng = random.new(seed)
+  for _ in 0..10 {
+    asked = ahead_question(u64(rng.below(1 << 48)))
+    today = asked.today
+    order = Order { placed: today, ship_by: plus(today, 1 + rng.below(240)) }
+    stretch = stretch_of(order.ship_by, today)
+    var busier = copy asked
+    for at in 0..=rng.below(40) { busier.shop.records.orders["taken {at}"] = order }
+
+    after = busier.ask().reviews
+    for index, before in asked.ask().reviews {
+      for at, margin in before.margins {
+        Assessment { measure, rule, .. } = margin.assessment
+        widest = rule.window_months[rule.window_months.size - 1]
+        window = calendar.window_before(before.date, widest, rule.wait_days)
+        may_change = measure is :dispatch
+          and stretch_of(window.first, today) <= stretch <= stretch_of(window.last, today)
+        expect may_change or after[index].margins[at] == margin
+      }
     }
   }
 }
