@@ -96,6 +96,9 @@ pub fn of_measure(records: Records, measure: Measure, reply_days: u32, as_of: Da
       :ratings => latest_rating(:order(id), order.ratings, as_of)
     }
 
+    // These take the measure's cases out of the invariants' proofs, which are slow otherwise.
+    prove verdict_of(found) == verdicts.on_order(:order(id), order, measure, reply_days, as_of)
+    prove date_if_open(found) == verdicts.open_order(order, measure, reply_days, as_of)
     if found is some(event) { events.push(event) }
   }
 
