@@ -57,7 +57,7 @@ None.
 - The days of my pace are the same for every measure. They start from any order or message, even a
   canceled order, or a message when replies aren't judged.
 - An order that's due today is in the count of my pace, and isn't one of the orders in hand. Orders
-  in hand also take the place of new ones at a pace that I set, however far off they're due.
+  in hand also take the place of new ones at a pace that I set.
 - The paces are independent: a supposed order brings no conversation or rating with it.
 - A pace without `--ahead` is a wrong option even if its measure has no rule.
 - Under a target of 0%, every good event is to spare, and there's no further one to lose.

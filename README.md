@@ -145,7 +145,9 @@ Looking ahead, if all goes well
   prompt answers and five-star ratings come evenly: at C in D days, the k-th belongs to the day
   k × D / C days after today, rounded up. Each review then goes by all of the usual rules.
 - **Orders in hand** are part of the pace. Those that count and are due after today, shipped or not,
-  keep their own dates, and that many of the first new ones are left out.
+  keep their own dates. The days after today are split into stretches of 30: days 1 to 30, 31 to 60,
+  and so on. The orders in hand that are due in a stretch take the place of that many of its first
+  new ones, or of all of them if it has fewer. They never affect another stretch.
 - **To spare.** A measure that's on target says how many of its good events, past or to come, could
   be late instead with the target still met at that review. For ratings it's the stars that could be
   lost in all.
@@ -165,6 +167,8 @@ counts it.
   for a later extension may have been harsher than the replay.
 - A window is counted back from its own review, so two may overlap. With reviews at the month's end,
   a parcel due on January 29 counts on January 31, and in February 28's one-month window too.
+- An order in hand can take the place of a new one that's up to 29 days earlier in its stretch. If a
+  review falls between the two, it's shown with one order fewer than your pace would give.
 - Time is in whole days, so "reply within 24 hours" is either the same day or the end of the next.
 - One review doesn't affect the next: there are no grace months or minimum terms of probation.
 
@@ -190,7 +194,8 @@ rating in `date`. A `Mistake` has its `drop_outs` in the report's order, so the 
 forecast's window.
 
 `Lookahead.of(shop, today, 3)` gives the `paces`, the next three `reviews` and the `badge_spells`.
-To set a pace, add an argument such as `ChosenPaces { orders: 5 }`.
+To set a pace, add an argument such as `ChosenPaces { orders: 5 }`. A pace's `in_hand` has the number
+of orders in hand for each stretch that has any, where days 1 to 30 are stretch 1.
 
 ## What's proved, and what's tested
 

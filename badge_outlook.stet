@@ -68,3 +68,4 @@ pub type Total = target.Total
 pub type ReviewCount = lookahead.ReviewCount
 pub type MonthlyCount = pace.MonthlyCount
 pub type PaceDays = pace.PaceDays
+pub type Stretch = pace.Stretch

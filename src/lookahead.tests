@@ -55,7 +55,7 @@ test "ratings have stars to spare, and a pace for a measure with no rule is igno
 
   entered = shop_of([rated(4, "2026-06-05")], terms)
   view = Lookahead.of(entered, day("2026-06-15"), 1, ChosenPaces { orders: 99, ratings: 8 })
-  expect view.paces == [Pace { measure: :ratings, count: 8, days: 30, in_hand: 0 }]
+  expect view.paces == [Pace { measure: :ratings, count: 8, days: 30 }]
   expect view.reviews[0].margins[0].assessment.tally == Tally { count: 5, points: 24 }
   expect view.reviews[0].margins[0].spare == 2
 }

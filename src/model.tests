@@ -4,7 +4,7 @@ import time { Date }
 import ./events { Event, Measure, Source }
 import ./fixtures { day, good_order }
 import ./outlook { Need, Outlook }
-import ./pace { Pace }
+import ./pace { Pace, Stretch }
 import ./policy { Rule }
 import ./records { Message, Order, Rating }
 import ./review { Assessment, Grade, Standing }
@@ -414,7 +414,13 @@ fn model_pace(asked: AheadQuestion, measure: Measure) -> Pace {
   AheadQuestion { shop: entered, today, chosen, .. } = asked
   dates = model_results(entered, measure, today).map(one => one.date)
     + model_open(entered, measure, today).map(((_, dated)) => dated)
-  in_hand = if measure is :dispatch { dates.count(dated => dated > today) } else { 0 }
+  var in_hand = Map<Stretch, Size>()
+  for stretch in 1..=12 {
+    its_days = plus(today, 30 * stretch - 29).through(plus(today, 30 * stretch))
+    due = dates.count(dated => its_days.has(dated))
+    if measure is :dispatch and due > 0 { in_hand[stretch] = due }
+  }
+
   if [chosen.orders, chosen.conversations, chosen.ratings][Int(measure)] is some(count) {
     return Pace { measure, count, days: 30, in_hand }
   }

@@ -4,10 +4,11 @@ import ./calendar { Window }
 import ./events { Event, Measure, open_dates_of, verdicts_of }
 import ./records { Message, Order, Records }
 import ./shop { Shop }
-import ./suppositions { first_new_dates, new_dates }
+import ./suppositions { first_new_dates, is_among_first, is_due_in, new_dates }
 
 const fewest_days = 30
 const most_days = 90
+const stretch_days = 30
 
 pub type PaceDays = Int where fewest_days <= it <= most_days
 
@@ -29,9 +30,13 @@ fn ChosenPaces.get(self, measure: Measure) -> MonthlyCount? {
   }
 }
 
-// `count` events come in every `days` days. `in_hand` is how many known orders are due after today.
-// They keep their own dates, and take the place of the first new ones.
-pub data Pace { measure: Measure, count: Size, days: PaceDays, in_hand: Size }
+// Days 1 to 30 after today are stretch 1, days 31 to 60 are stretch 2, and so on.
+pub type Stretch = Size
+
+// `count` events come in every `days` days. `in_hand` has the number of known orders that are due
+// in each stretch that has any. They keep their own dates, and take the place of its first new
+// ones.
+pub data Pace { measure: Measure, count: Size, days: PaceDays, in_hand: Map<Stretch, Size> = Map() }
 
 pub fn pace_of(shop: Shop, measure: Measure, chosen: ChosenPaces, today: Date) -> Pace {
   claim if succeeds {
@@ -39,14 +44,42 @@ pub fn pace_of(shop: Shop, measure: Measure, chosen: ChosenPaces, today: Date) -
   }
 
   known = events.of_measure(shop.records, measure, shop.policy.reply_days, today)
-  in_hand = known.count(event => today < event.date)
-  proof dates_add_up(known, date => today < date)
+  in_hand = count_by_stretch(known, today)
+  prove suppositions.are_in_hand(shop, measure, today, in_hand) by {
+    prove every stretch: Stretch {
+      (in_hand.get(stretch) else 0)
+        == verdicts_of(known).count(verdict => is_due_in(stretch, today, verdict.date))
+          + open_dates_of(known).count(date => is_due_in(stretch, today, date))
+    } by {
+      dates_add_up(known, date => is_due_in(stretch, today, date))
+    }
+  }
+
   if chosen.get(measure) is some(count) { return Pace { measure, count, days: 30, in_hand } }
 
   days = days_in_business(shop.records, today)
   count = known.count(event => 0 <= time.days_between(event.date, today) < days)
   proof dates_add_up(known, date => 0 <= time.days_between(date, today) < days)
   Pace { measure, count, days, in_hand }
+}
+
+fn count_by_stretch(known: [Event], today: Date) -> Map<Stretch, Size> {
+  claim every stretch: Stretch {
+    (result.get(stretch) else 0) == known.count(event => is_due_in(stretch, today, event.date))
+  }
+
+  var counts = Map<Stretch, Size>()
+  for at, event in known {
+    invariant every stretch: Stretch {
+      (counts.get(stretch) else 0)
+        == known[..at].count(done => is_due_in(stretch, today, done.date))
+    }
+
+    wait = time.days_between(today, event.date)
+    if wait > 0 { counts.get_or_insert(wait.ceil_div(stretch_days), 0) += 1 }
+  }
+
+  counts
 }
 
 // A record with a later date gives fewer than the fewest days, so it changes nothing.
@@ -79,8 +112,20 @@ pub fn Pace.new_in(self, window: Window, today: Date) -> i128 {
     new_dates_add_up(self, window, today, until, time.days_between(today, until) * @count)
   }
 
-  too_old = @come_within(time.days_between(today, window.first) - 1)
-  max(@come_within(time.days_between(today, window.last)) - max(too_old, @in_hand), 0)
+  too_old = max(@come_within(time.days_between(today, window.first) - 1), 0)
+  mature = @come_within(time.days_between(today, window.last))
+  replaced = @in_hand.entry_list().sum(due => @replaced_by(due, too_old, mature))
+  max(mature - too_old, 0) - replaced
+}
+
+// Returns how many of the new events after the `after`-th, and through the `through`-th, give way
+// to one stretch's orders in hand.
+fn Pace.replaced_by(self, due: MapEntry<Stretch, Size>, after: i128, through: i128) -> i128 {
+  earlier = @come_within((due.key - 1) * stretch_days)
+  last_replaced = min(earlier + due.value, @come_within(due.key * stretch_days))
+  from = max(earlier, after)
+  to = min(last_replaced, through)
+  if from < to { to - from } else { 0 }
 }
 
 // The k-th event comes k × days / count days after today, rounded up. So it has come within
@@ -95,20 +140,88 @@ proof fn dates_add_up(known: [Event], is_wanted: fn(Date) -> Bool) {
   if known.size > 0 { dates_add_up(known[..known.size - 1], is_wanted) }
 }
 
+spec fn all_replaced(
+  pace: Pace,
+  in_hand: [MapEntry<Stretch, Size>],
+  after: i128,
+  through: i128,
+) -> Int {
+  in_hand.sum(due => pace.replaced_by(due, after, through))
+}
+
 proof fn new_dates_add_up(pace: Pace, window: Window, today: Date, until: Date, last: Int) {
   require window.last <= until
 
-  spec too_old = pace.come_within(time.days_between(today, window.first) - 1)
-  spec mature = pace.come_within(time.days_between(today, window.last))
+  spec too_old = max(pace.come_within(time.days_between(today, window.first) - 1), 0)
+  spec through = min(pace.come_within(time.days_between(today, window.last)), max(last, 0))
+  spec in_hand = pace.in_hand.entry_list()
   claim first_new_dates(pace, today, until, last)
       .count(day => window.first <= day and day <= window.last)
-    == max(min(mature, last) - max(too_old, pace.in_hand), 0)
+    == max(through - too_old, 0) - all_replaced(pace, in_hand, too_old, through)
 
   decreases last
 
-  if last > pace.in_hand {
+  if last > 0 {
     new_dates_add_up(pace, window, today, until, last - 1)
     new_date_is_in(pace, window, today, until, last)
+  }
+
+  if too_old < through { one_more_is_replaced(pace, in_hand, too_old, through) }
+
+  if through - 1 <= too_old {
+    none_is_replaced(pace, in_hand, too_old, min(through, too_old))
+  }
+}
+
+proof fn none_is_replaced(
+  pace: Pace,
+  in_hand: [MapEntry<Stretch, Size>],
+  after: i128,
+  through: i128,
+) {
+  require through <= after
+
+  claim all_replaced(pace, in_hand, after, through) == 0
+
+  if in_hand.size > 0 {
+    none_is_replaced(pace, in_hand[..in_hand.size - 1], after, through)
+  }
+}
+
+// An event is in just one stretch, so it's never replaced twice.
+proof fn one_more_is_replaced(
+  pace: Pace,
+  in_hand: [MapEntry<Stretch, Size>],
+  after: i128,
+  k: i128,
+) {
+  require 0 <= after < k
+  require every at in 0..in_hand.size {
+    every before in 0..at { in_hand[before].key != in_hand[at].key }
+  }
+
+  claim all_replaced(pace, in_hand, after, k) - all_replaced(pace, in_hand, after, k - 1)
+    == Int(any due in in_hand { is_among_first(pace, due.key, due.value, k) })
+
+  if in_hand.last() is some(due) {
+    one_more_is_replaced(pace, in_hand[..in_hand.size - 1], after, k)
+    first_ones_are_replaced(pace, due, after, k)
+  }
+}
+
+proof fn first_ones_are_replaced(pace: Pace, due: MapEntry<Stretch, Size>, after: i128, k: i128) {
+  require 0 <= after < k
+
+  claim pace.replaced_by(due, after, k) - pace.replaced_by(due, after, k - 1)
+    == Int(is_among_first(pace, due.key, due.value, k))
+
+  if pace.count > 0 {
+    comes_within(pace, k, (due.key - 1) * stretch_days)
+    comes_within(pace, k, due.key * stretch_days)
+    if k > due.value {
+      comes_within(pace, k - due.value, (due.key - 1) * stretch_days)
+      comes_within(pace, k - due.value, due.key * stretch_days)
+    }
   }
 }
 

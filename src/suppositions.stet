@@ -4,7 +4,7 @@ import time { Date }
 import ./calendar { Months }
 import ./events { Measure }
 import ./lookahead { Margin, Projection }
-import ./pace { ChosenPaces, Pace }
+import ./pace { ChosenPaces, Pace, Stretch }
 import ./records { Message, Records }
 import ./review { Assessment }
 import ./rules { Case, Score, is_chosen }
@@ -44,8 +44,28 @@ spec fn events_dated(
   judged.count(verdict => is_wanted(verdict.date)) + open.count(is_wanted)
 }
 
+// Whether the day that's `wait` days after today is in this stretch.
+pub spec fn is_in_stretch(stretch: Int, wait: Int) -> Bool {
+  wait >= 1 and 30 * (stretch - 1) < wait <= 30 * stretch
+}
+
+pub spec fn is_due_in(stretch: Int, today: Date, date: Date) -> Bool {
+  is_in_stretch(stretch, time.days_between(today, date))
+}
+
+pub spec fn are_in_hand(
+  entered: Shop,
+  measure: Measure,
+  today: Date,
+  counts: Map<Stretch, Size>,
+) -> Bool {
+  every stretch: Stretch {
+    (counts.get(stretch) else 0)
+      == events_dated(entered, measure, today, date => is_due_in(stretch, today, date))
+  }
+}
+
 pub spec fn is_pace(entered: Shop, today: Date, chosen: ChosenPaces, pace: Pace) -> Bool {
-  in_hand = events_dated(entered, pace.measure, today, date => today < date)
   recent = events_dated(
     entered,
     pace.measure,
@@ -58,7 +78,7 @@ pub spec fn is_pace(entered: Shop, today: Date, chosen: ChosenPaces, pace: Pace)
     :ratings => chosen.ratings
   }
 
-  pace.in_hand == in_hand and match given {
+  are_in_hand(entered, pace.measure, today, pace.in_hand) and match given {
     some(count) => pace.count == count and pace.days == 30
     none => are_pace_days(entered.records, today, pace.days) and pace.count == recent
   }
@@ -69,16 +89,32 @@ pub spec fn are_paces(entered: Shop, today: Date, chosen: ChosenPaces, paces: [P
     and every pace in paces { is_pace(entered, today, chosen, pace) }
 }
 
+// How many days after today the k-th new event comes. At a pace of none, that's no stretch's day.
+pub spec fn wait_for(pace: Pace, k: Int) -> Int {
+  if pace.count == 0 or k < 1 { 0 } else { (k * pace.days).ceil_div(pace.count) }
+}
+
 // The day of the k-th new event, unless that's after `until`.
 pub spec fn new_date(pace: Pace, today: Date, until: Date, k: Int) -> Date? {
-  if pace.count == 0 or k < 1 { return none }
-  wait = (k * pace.days).ceil_div(pace.count)
-  if 0 <= wait <= time.days_between(today, until) { today.plus_days(wait) } else { none }
+  wait = wait_for(pace, k)
+  if 1 <= wait <= time.days_between(today, until) { today.plus_days(wait) } else { none }
+}
+
+// Whether the k-th new event is one of the first `orders` of this stretch.
+pub spec fn is_among_first(pace: Pace, stretch: Int, orders: Int, k: Int) -> Bool {
+  is_in_stretch(stretch, wait_for(pace, k))
+    and not is_in_stretch(stretch, wait_for(pace, k - orders))
 }
 
 // The days of the new events up to the `last` one, without those that orders in hand stand for.
 pub spec fn first_new_dates(pace: Pace, today: Date, until: Date, last: Int) -> [Date] {
-  range_list(pace.in_hand + 1, last + 1).filter_map(k => new_date(pace, today, until, k))
+  range_list(1, last + 1).filter_map(k => {
+    is_replaced = any due in pace.in_hand.entry_list() {
+      is_among_first(pace, due.key, due.value, k)
+    }
+
+    if is_replaced { none } else { new_date(pace, today, until, k) }
+  })
 }
 
 // The days of all the new events through `until`. No day has more than `count` of them.
