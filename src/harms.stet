@@ -1,7 +1,7 @@
 // What must never happen to a seller, whatever the counting rules are. These would catch a rule in
 // verdicts.stet or rules.stet that's as wrong as the code.
 import time { Date }
-import ./calendar { Months, Window }
+import ./calendar { Months, Schedule, Window }
 import ./events { Event, Measure, Source, missed_every_date }
 import ./outlook { Mistake, Need, Outlook, Prospect }
 import ./records { Message, Order, Rating, Records }
@@ -147,6 +147,14 @@ pub proof fn no_drop_out_is_promised_early(entered: Shop, today: Date, not_befor
         first_date_agrees(case, prospect.assessment.window, mistake)
       }
     }
+  }
+}
+
+// Listing the review that would have come next anyway neither adds, moves nor removes a review.
+pub proof fn listing_the_next_review_moves_none(listed: Schedule, longer: Schedule, day: Date) {
+  claim if calendar.review_after(listed, listed[listed.size - 1]) returns next
+      and longer == listed + [next] {
+    calendar.is_review_day(longer, day) == calendar.is_review_day(listed, day)
   }
 }
 

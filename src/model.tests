@@ -1,8 +1,10 @@
 // Tries the whole library on random shops: against a plain model, and by taking its advice.
 import random
 import time { Date }
+import ./calendar
 import ./events { Event, Measure, Source }
 import ./fixtures { day, good_order }
+import ./lookahead { Lookahead }
 import ./outlook { Need, Outlook }
 import ./pace { Pace, Stretch }
 import ./policy { Rule }
@@ -210,6 +212,19 @@ test "reviews are held on the schedule's days, and the one asked for is forecast
   expect view.history.map(held => held.date) == days.filter(date => date <= asked.today)
   expect view.forecast.date
     == days.first_where(date => asked.today < date and (asked.not_before else date) <= date)
+}
+
+test "listing the reviews that would have come next anyway changes no answer" (seed: u64) {
+  asked = random_question(seed)
+  view = asked.ask()
+  ahead = Lookahead.of(asked.shop, asked.today, 14)
+  var longer = copy asked
+  for _ in 0..13 {
+    listed = longer.shop.policy.reviews
+    longer.shop.policy.reviews = listed + [calendar.review_after(listed, listed[listed.size - 1])]
+    expect longer.ask() == view
+    expect Lookahead.of(longer.shop, asked.today, 14) == ahead
+  }
 }
 
 // Enters good orders one at a time, until July's review gives the measure one of the wanted grades.
