@@ -27,6 +27,7 @@ None.
 13. What a review finds in an order's ratings depends only on the latest one given by then.
 14. A mistake that's marked "Hurting" never leads with a drop-out date on or before the review that's
     forecast.
+15. Adding to my list the review that would have followed it anyway changes no answer.
 
 ## Other rules
 - The number needed is the smallest, and assumes no new mistakes.
@@ -45,7 +46,6 @@ None.
 - Of two ratings that an order was given on one day, the one that's listed last holds.
 - The numbers needed, the warnings and the stars to spare suppose that no rating moves to a new day.
 - An "extension" to a date before `ship_by` changes nothing.
-- A monthly review on a day that a month lacks is held on that month's last day.
 - Ids are compared exactly, and an order and an inquiry may have the same one.
 - Once a review's windows have closed, only answers to messages that are still open can help. "Too
   late" means that no answers would do, and its number is what new ones would have taken.

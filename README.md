@@ -57,6 +57,10 @@ impossible date is refused.
 or more of `dispatch`, `replies` and `ratings`. Its `reply_days` is how long an answer may take: 0
 is the same day, and the default is 1.
 
+Later reviews keep the last date's day of the month, and a month that lacks it uses its last day. But
+if the last date ends its month, and the one listed just before it has a higher day, they keep that
+higher day. So January 31 and February 28 are followed by March 31.
+
 | In a rule | Meaning | Default |
 |-|-|-|
 | `badge` | The score that the badge needs: a share such as `"95%"` or `"2/3"`, or average stars such as `"4.8"` | required |
@@ -201,6 +205,7 @@ of orders in hand for each stretch that has any, where days 1 to 30 are stretch 
 
 Proved of the history and the forecast (`Outlook.of`), for every shop, day and review:
 - The history has every review so far, and the forecast is of the review that was asked for.
+- Listing the review that would have come next anyway leaves every review on its day.
 - Each review has the window, the score, the hurting events and the grades that the records call
   for, by the rules above. Scores are compared with the target and the probation line as exact
   fractions. The standing follows from the grades.
@@ -260,6 +265,7 @@ Only tested:
 - That a call finishes with an answer, and not with an error about dates outside the years 0 to 9999.
 - That the list of open events is right, that the mistakes behind today's standing are listed even
   when they can't count again, the order of both lists, and the due and sent dates shown in them.
+- That listing the next review changes no other part of an answer.
 - That there's still a warning if the number needed was reached on dates that only a wider window has.
 - Which reviews the last line of the look ahead lists and joins, and the hurting events that the
   library gives for a review ahead.

@@ -23,8 +23,25 @@ pub fn is_rising<T: Ordered>(items: [T]) -> Bool {
 
 pub spec fn is_review_day(schedule: Schedule, day: Date) -> Bool {
   last = schedule[schedule.size - 1]
+  usual = if last.day == time.month_length(last.year, last.month)
+      and schedule.get(schedule.size - 2) is some(before)
+      and before.day > last.day {
+    before.day
+  } else {
+    last.day
+  }
+
   schedule.has(day)
-    or (last < day and day.day == min(last.day, time.month_length(day.year, day.month)))
+    or (last < day and day.day == min(usual, time.month_length(day.year, day.month)))
+}
+
+// Returns the day of the month that reviews keep after the last announced one. If that one ends its
+// month, it may only have been brought forward from the day of the one before.
+fn monthly_day(schedule: Schedule) -> Int {
+  last = schedule[schedule.size - 1]
+  if last.day < time.days_in_month(last.year, last.month) { return last.day }
+  before = schedule.get(schedule.size - 2) else last
+  max(before.day, last.day)
 }
 
 // Returns the date of the first review that's later than `day`.
@@ -37,7 +54,7 @@ pub fn review_after(schedule: Schedule, day: Date) -> Date {
   if schedule.first_where(review => day < review) is some(announced) { return announced }
 
   // Each month starts again from this day, so that February doesn't pull the 31st back for good.
-  day_of_month = schedule[schedule.size - 1].day
+  day_of_month = monthly_day(schedule)
   this_month = day.with_day(day_of_month)
   if day < this_month { return this_month }
   next_month = day.plus_months(1) else fail OffCalendar {}

@@ -15,6 +15,19 @@ test "a review on the 31st is held on a shorter month's last day" {
   expect held(["2028-01-31"], "2028-05-30") == "2028-01-31 2028-02-29 2028-03-31 2028-04-30"
 }
 
+test "only a month's last day gives way, and only to the date that's listed just before it" {
+  (announced, expected) = each(
+    ("2028-01-31 2028-02-29", "2028-05-31"),
+    ("2028-01-31 2028-04-30", "2028-05-31"),
+    ("2028-01-31 2028-02-28", "2028-05-28"),
+    ("2028-01-31 2028-02-15 2028-02-29", "2028-05-29"),
+    ("2028-01-31 2028-02-29 2028-04-30", "2028-05-30"),
+    ("2028-02-29", "2028-05-29"),
+  )
+
+  expect review_after(announced.words().map(day), day("2028-05-01")) == day(expected)
+}
+
 test "a window ends on the day before its review" {
   window = window_before(day("2027-02-01"), 3, 0)
   expect window.has(day("2026-11-01")) and window.has(day("2027-01-31"))

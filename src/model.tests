@@ -200,7 +200,9 @@ test "what's listed as open is all that has begun and isn't judged yet" (seed: u
 fn is_review_day(announced: [Date], date: Date) -> Bool {
   last = announced[announced.size - 1]
   if date <= last { return announced.has(date) }
-  date.day == last.day or (date.day < last.day and plus(date, 1).day == 1)
+  deciding = announced.last_items(if plus(last, 1).day == 1 { 2 } else { 1 })
+  usual = deciding.map(listed => listed.day).max() else panic("a schedule has a date")
+  date.day == usual or (date.day < usual and plus(date, 1).day == 1)
 }
 
 test "reviews are held on the schedule's days, and the one asked for is forecast" (seed: u64) {
