@@ -1,3 +1,4 @@
+import random
 import time { Date }
 import ./fixtures {
   day, goal, late, on_time, policy_of, rated, shipped, shop_of, unshipped, usual_rule,
@@ -255,6 +256,37 @@ test "the first drop-out date is after the forecast unless the mistake is out by
     dates = line.strip_prefix("    Drops out on ") else continue
     is_out = day(dates.cut(',').0) <= view.forecast.date
     expect is_out == lines[at - 1].starts_with("  Out by then: ")
+  }
+}
+
+// What the records say had become of a late order by this day.
+fn late_text(entered: Shop, event: Event, as_of: Date, unsent: Str) -> Text {
+  :order(id) = event.source else panic("a parcel has an order")
+  order = entered.records.orders.get(id) else panic("an event has its order")
+  var ending: Text = unsent
+  if order.shipped is some(on) and on <= as_of { ending = "sent {on}" }
+  if order.canceled is some(on) and on <= as_of { ending = "canceled {on}" }
+  "order {id}, due {event.date}, {ending}"
+}
+
+test "each late order is shown as the records had it, at the review or today" (seed: u64) {
+  var rng = random.new(seed)
+  for _ in 0..10 {
+    asked = samples.random_question(u64(rng.below(1 << 48)))
+    if asked.shop.policy.dispatch is none { continue }
+    view = asked.ask()
+    sections = render(view).split_text("\n\n").list()
+    if view.history.last() is some(latest) and latest.assessments[0].grade is not :meets_target {
+      for at, event in latest.assessments[0].hurting {
+        expect sections[0].lines()[2 + at].trim()
+          == late_text(asked.shop, event, latest.date, "not sent by that review")
+      }
+    }
+
+    for Mistake { event, effect, .. } in view.forecast.prospects[0].mistakes {
+      expected = late_text(asked.shop, event, asked.today, "not sent")
+      expect sections[2].contains("  {effect_text(effect)}: {expected}\n")
+    }
   }
 }
 
