@@ -40,7 +40,9 @@ None.
   with later dates. A review that falls on today has been held.
 - The orders under my standing are shown as that review saw them. An order or an answer that
   hadn't gone by then says "not sent by that review" there, whether or not I've sent it since. The
-  forecast has its date, or else says "not sent".
+  forecast has its date, or else says "not sent". A late order that had been canceled by that
+  review, or in the forecast by today, says "canceled" and the date instead. Its unanswered message
+  still says "not sent".
 - An order's rating belongs to the day of its latest rating, even if the stars are the same. It
   matures afresh, and while it waits the order has no rating in the score.
 - Of two ratings that an order was given on one day, the one that's listed last holds.

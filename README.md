@@ -80,7 +80,8 @@ messages for each conversation that has no order.
 ## How things are counted
 
 - **Dispatch.** An order belongs to its latest agreed date, and is on time if it left by then. One
-  that was canceled by then isn't counted, and one that was canceled later is late.
+  that was canceled by then isn't counted, and one that was canceled later is late, and is
+  listed with the day that it was canceled.
 - **Replies.** A conversation belongs to the day of its first message, and is judged once, by its
   first answer.
 - **Ratings.** An order has its latest stars, and belongs to the day of its latest rating, even if
@@ -195,7 +196,8 @@ pub fn is_on_course(shop_json: [u8], today: Date) -> Bool {
 A `Shop` can also be built directly, from a `Policy` and `Records`. Each prospect has its
 warnings in `probation_warning` and `badge_warning`. A rating's `Event` has the day of its latest
 rating in `date`. A `Mistake` has its `drop_outs` in the report's order, so the first is for the
-forecast's window.
+forecast's window. A late outcome has an `Ending`, `sent` or `canceled` with its date, unless the
+buyer is still waiting.
 
 `Lookahead.of(shop, today, 3)` gives the `paces`, the next three `reviews` and the `badge_spells`.
 To set a pace, add an argument such as `ChosenPaces { orders: 5 }`. A pace's `in_hand` has the number
@@ -264,7 +266,8 @@ rules a second time. So a change to a rule has to be made in both places.
 Only tested:
 - That a call finishes with an answer, and not with an error about dates outside the years 0 to 9999.
 - That the list of open events is right, that the mistakes behind today's standing are listed even
-  when they can't count again, the order of both lists, and the due and sent dates shown in them.
+  when they can't count again, the order of both lists, and the due, sent and canceled dates shown in
+  them.
 - That listing the next review changes no other part of an answer.
 - That there's still a warning if the number needed was reached on dates that only a wider window has.
 - Which reviews the last line of the look ahead lists and joins, and the hurting events that the

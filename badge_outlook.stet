@@ -36,6 +36,7 @@ pub type Measure = events.Measure
 pub type Event = events.Event
 pub type Source = events.Source
 pub type Outcome = events.Outcome
+pub type Ending = events.Ending
 pub type Forecast = outlook.Forecast
 pub type Prospect = outlook.Prospect
 pub type Need = outlook.Need

@@ -17,8 +17,11 @@ pub type Source = order(Text) | inquiry(Text)
 pub type Outcome =
   | open(due: Date)  // It isn't done, and there's still time.
   | on_time
-  | late(due: Date, done: Date?)
+  | late(due: Date, ending: Ending?)  // There's no ending while the buyer is still waiting.
   | rated(Stars)
+
+// What became of a late parcel or answer. Only a parcel can be canceled.
+pub type Ending = sent(Date) | canceled(Date)
 
 // `date` decides which windows the event is in.
 pub data Event { source: Source, date: Date, outcome: Outcome }
@@ -141,7 +144,11 @@ fn dispatch(take source: Source, order: Order, as_of: Date) -> Event? {
 
   if as_of < order.placed { return none }
   due = agreed_date(order)
-  if known_on(as_of, order.canceled) is some(canceled) and canceled <= due { return none }
+  if known_on(as_of, order.canceled) is some(canceled) {
+    if canceled <= due { return none }
+    return Event { source, date: due, outcome: :late(due, :canceled(canceled)) }
+  }
+
   Event { source, date: due, outcome: timeliness(due, order.shipped, as_of) }
 }
 
@@ -178,7 +185,7 @@ fn latest_rating(take source: Source, ratings: [Rating], as_of: Date) -> Event? 
 fn timeliness(due: Date, done: Date?, as_of: Date) -> Outcome {
   known = known_on(as_of, done)
   if known is some(day) and day <= due { return :on_time }
-  if as_of <= due { :open(due) } else { :late(due, known) }
+  if as_of <= due { :open(due) } else { :late(due, known.map(day => Ending.sent(day))) }
 }
 
 fn known_on(as_of: Date, happened: Date?) -> Date? {

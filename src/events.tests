@@ -18,7 +18,7 @@ test "an order is open through its agreed date, and late from the next day" {
 test "a parcel that leaves on its agreed date is on time, and a day later it's late" {
   expect judged(:dispatch, shipped("2026-03-10", "2026-03-10"), "2026-04-01") == [(due, :on_time)]
   expect judged(:dispatch, shipped("2026-03-10", "2026-03-11"), "2026-04-01")
-    == [(due, :late(due, day("2026-03-11")))]
+    == [(due, :late(due, :sent(day("2026-03-11"))))]
 }
 
 test "the latest agreed date holds, wherever it's listed" {
@@ -36,7 +36,8 @@ test "canceling an order takes it out, unless it was already late" {
   expect judged(:dispatch, in_time, "2026-04-01") == []
 
   too_late = Order { ..in_time, canceled: day("2026-03-11") }
-  expect judged(:dispatch, too_late, "2026-04-01") == [(due, :late(due, none))]
+  expect judged(:dispatch, too_late, each("2026-03-11", "2026-04-01"))
+    == [(due, :late(due, :canceled(day("2026-03-11"))))]
 }
 
 test "a conversation counts once, from its first message to its first answer" {
@@ -53,6 +54,12 @@ test "a conversation counts once, from its first message to its first answer" {
   expect judged(:replies, order, "2026-04-01") == [(opened, :on_time)]
 }
 
+test "canceling an order doesn't end the wait for an answer" {
+  message = Message { received: day("2026-03-09") }
+  order = Order { ..unshipped("2026-03-10"), canceled: day("2026-03-12"), messages: [message] }
+  expect judged(:replies, order, "2026-04-01") == [(message.received, :late(due, none))]
+}
+
 test "an inquiry counts in replies alone" {
   message = Message { received: day("2026-03-08"), answered: day("2026-03-11") }
   shop = Records { inquiries: Map.of_pairs([("ann", [message])]) }
@@ -60,7 +67,7 @@ test "an inquiry counts in replies alone" {
     Event {
       source: :inquiry("ann"),
       date: message.received,
-      outcome: :late(due, message.answered),
+      outcome: :late(due, :sent(day("2026-03-11"))),
     },
   ]
   expect of_measure(shop, each(:dispatch, :ratings), 2, day("2026-04-01")) == []

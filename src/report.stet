@@ -262,7 +262,8 @@ fn event_text(event: Event, unsent: Str = "not sent") -> Text {
   detail = match event.outcome {
     :open(due) => "due {due}"
     :on_time => "on time"
-    :late(due, some(done)) => "due {due}, sent {done}"
+    :late(due, some(:sent(day))) => "due {due}, sent {day}"
+    :late(due, some(:canceled(day))) => "due {due}, canceled {day}"
     :late(due, none) => "due {due}, {unsent}"
     :rated(stars) => "{stars.with_noun("star")}, rated {event.date}"
   }
