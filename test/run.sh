@@ -52,6 +52,19 @@ echo '{"policy": {"reviews": ["9996-01-01"], "dispatch": {"badge": "99%", "windo
 "$PROGRAM" far.json --today 2026-12-20 --ahead 36 --orders 1000000 > out
 expect_line 'Dispatch: 97020933333/97020933333 (100.0%) over 100,000 months, on target, 970209333 slips to spare'
 
+# Ten orders are in hand for each July until then, and each takes the place of a new one.
+awk '{
+  sub(/}$/, ", \"records\": {\"orders\": {")
+  print
+  for (id = 0; id < 79690; id++) {
+    printf "%s\"%d\": {\"placed\": \"2026-12-01\", ", (id ? "," : ""), id
+    printf "\"ship_by\": \"%d-07-01\"}\n", 2027 + int(id / 10)
+  }
+  print "}}}"
+}' far.json > in_hand.json
+"$PROGRAM" in_hand.json --today 2026-12-20 --ahead 36 --orders 1000000 > out
+expect_line 'Dispatch: 97020933333/97020933333 (100.0%) over 100,000 months, on target, 970209333 slips to spare'
+
 # A warning that counted up to these numbers would never come.
 huge='"window_months": [3, 12], "widen_below": 72057594037927936, "minimum": 72057594037927936'
 huge="$huge"', "probation": "0.999999999999999999", "badge": "0.999999999999999999"'
