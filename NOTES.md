@@ -21,7 +21,7 @@ None.
 9. When I look ahead, and just the supposed events come, and they and my open ones go well, each real
    review finds the window, score and standing that I was shown.
 10. What I have to spare is exact: losing that much keeps the target at that review, and losing one
-    more misses it.
+    more misses it. This supposes that no rating moves to a new day.
 11. An order that was rated just once counts with those stars, and from that day alone.
 12. A change of rating never alters a review that was held before the day of the change.
 13. What a review finds in an order's ratings depends only on the latest one given by then.
@@ -46,7 +46,7 @@ None.
 - An order's rating belongs to the day of its latest rating, even if the stars are the same. It
   matures afresh, and while it waits the order has no rating in the score.
 - Of two ratings that an order was given on one day, the one that's listed last holds.
-- The numbers needed, the warnings and the stars to spare suppose that no rating moves to a new day.
+- The numbers needed and the warnings also suppose that no rating moves to a new day.
 - An "extension" to a date before `ship_by` changes nothing.
 - Ids are compared exactly, and an order and an inquiry may have the same one.
 - Once a review's windows have closed, only answers to messages that are still open can help. "Too

@@ -155,7 +155,7 @@ Looking ahead, if all goes well
   new ones, or of all of them if it has fewer. They never affect another stretch.
 - **To spare.** A measure that's on target says how many of its good events, past or to come, could
   be late instead with the target still met at that review. For ratings it's the stars that could be
-  lost in all.
+  lost in all, supposing that no rating moves to a new day.
 - **The last line** lists the reviews with the badge, and joins those that come in a row.
 
 Real orders come unevenly, so a real review may count more or fewer, or even use another window.
@@ -172,6 +172,9 @@ counts it.
   for a later extension may have been harsher than the replay.
 - A window is counted back from its own review, so two may overlap. With reviews at the month's end,
   a parcel due on January 29 counts on January 31, and in February 28's one-month window too.
+- Uneven review dates can leave days out of every window. With reviews on January 1 and February 3
+  and a one-month window, a parcel due on January 2 counts at neither.
+- Later messages in a conversation are never judged or shown, even if nobody answers them.
 - An order in hand can take the place of a new one that's up to 29 days earlier in its stretch. If a
   review falls between the two, it's shown with one order fewer than your pace would give.
 - Time is in whole days, so "reply within 24 hours" is either the same day or the end of the next.
