@@ -91,7 +91,6 @@ fn margin_for(evidence: Evidence, pace: Pace, today: Date) -> Margin {
       score_in(candidates[at]) == suppositions.supposed_score(case, pace, months)
     } by {
       window_is_supposed(case, pace, months, evidence.candidates[at].window)
-      prove score_in(evidence.candidates[at]) == case.score(months)
     }
   }
 

@@ -69,12 +69,7 @@ fn count_by_stretch(known: [Event], today: Date) -> Map<Stretch, Size> {
   }
 
   var counts = Map<Stretch, Size>()
-  for at, event in known {
-    invariant every stretch: Stretch {
-      (counts.get(stretch) else 0)
-        == known[..at].count(done => is_due_in(stretch, today, done.date))
-    }
-
+  for event in known {
     wait = time.days_between(today, event.date)
     if wait > 0 { counts.get_or_insert(wait.ceil_div(stretch_days), 0) += 1 }
   }

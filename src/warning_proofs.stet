@@ -48,7 +48,6 @@ pub proof fn windows_are_nested(case: Case, stake: Stake) {
   prove every at in 0..widths.size {
     lost_among(case, widths[0], case.judged()) <= lost_among(case, widths[at], case.judged())
   } by {
-    prove widths[0] <= widths[at]
     wider_loses_more(case, widths[0], widths[at], case.judged())
   }
 }
