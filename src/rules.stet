@@ -308,6 +308,8 @@ pub spec fn Case.has_warnings(self, prospect: Prospect) -> Bool {
 // Whether this really is a mistake, and has the right effect and a right date for each window,
 // starting with the forecast's.
 pub spec fn Case.is_explained(self, window: Window, mistake: Mistake) -> Bool {
+  opaque
+
   day = mistake.event.date
   is_real = events.verdict_of(mistake.event) is some(verdict)
     and @judged().has(verdict)
