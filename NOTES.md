@@ -22,44 +22,33 @@ None.
    review finds the window, score and standing that I was shown.
 10. What I have to spare is exact: losing that much keeps the target at that review, and losing one
     more misses it. This supposes that no rating moves to a new day.
-11. An order that was rated just once counts with those stars, and from that day alone.
-12. A change of rating never alters a review that was held before the day of the change.
-13. What a review finds in an order's ratings depends only on the latest one given by then.
-14. A mistake that's marked "Hurting" never leads with a drop-out date on or before the review that's
+11. A review finds in an order just the stars and the day of the latest rating given by then, or
+    nothing if there's none yet. So a change of rating never alters an earlier review.
+12. A mistake that's marked "Hurting" never leads with a drop-out date on or before the review that's
     forecast.
-15. Adding to my list the review that would have followed it anyway changes no answer.
+13. Adding to my list the review that would have followed it anyway changes no answer.
 
 ## Other rules
-- The number needed is the smallest, and assumes no new mistakes.
-- An order's latest agreed date holds at every review, even one that was held before it was agreed.
-- A window is counted back from its own review, so two may overlap.
-- Time is in whole days, and one review doesn't affect the next.
-- A measure has at most one warning for the probation line, and then one for the target. They come
-  after the numbers needed and before the mistakes, and there are none once the windows have closed.
 - A review or a forecast sees what happened up to and including its own day, and ignores records
   with later dates. A review that falls on today has been held.
-- The orders under my standing are shown as that review saw them. An order or an answer that
-  hadn't gone by then says "not sent by that review" there, whether or not I've sent it since. The
-  forecast has its date, or else says "not sent". A late order that had been canceled by that
-  review, or in the forecast by today, says "canceled" and the date instead. Its unanswered message
-  still says "not sent".
-- An order's rating belongs to the day of its latest rating, even if the stars are the same. It
-  matures afresh, and while it waits the order has no rating in the score.
-- Of two ratings that an order was given on one day, the one that's listed last holds.
-- The numbers needed and the warnings also suppose that no rating moves to a new day.
+- A review, a window or a reply's deadline outside the years 0 to 9999 is an error.
 - An "extension" to a date before `ship_by` changes nothing.
 - Ids are compared exactly, and an order and an inquiry may have the same one.
-- Once a review's windows have closed, only answers to messages that are still open can help. "Too
-  late" means that no answers would do, and its number is what new ones would have taken.
-- If two windows need the same number of good orders, I'm given the wider one's dates.
 - Scores are shown rounded down.
 - I'm shown the mistakes behind my standing, and every one that a coming review could count, even if
   only in a wider window.
-- A review, a window or a reply's deadline outside the years 0 to 9999 is an error.
+- The orders under my standing are shown as that review saw them, and those in the forecast as they
+  are today. A late order or answer has the day that it was sent, or that the order was canceled. If
+  neither had happened by then, it says "not sent by that review" under my standing, and "not sent"
+  in the forecast. An unanswered message says so even if its order was canceled.
+- If two windows need the same number of good orders, I'm given the wider one's dates.
+- Once a review's windows have closed, only answers to messages that are still open can help. "Too
+  late" means that no answers would do, and its number is what new ones would have taken.
+- A measure has at most one warning for the probation line, and then one for the target. They come
+  after the numbers needed and before the mistakes.
 - The days of my pace are the same for every measure. They start from any order or message, even a
   canceled order, or a message when replies aren't judged.
-- An order that's due today is in the count of my pace, and isn't one of the orders in hand. Orders
-  in hand also take the place of new ones at a pace that I set.
+- Orders in hand also take the place of new ones at a pace that I set.
 - The paces are independent: a supposed order brings no conversation or rating with it.
 - A pace without `--ahead` is a wrong option even if its measure has no rule.
 - Under a target of 0%, every good event is to spare, and there's no further one to lose.
