@@ -4,16 +4,18 @@ import time { Date }
 import ./calendar
 import ./come_true
 import ./events { Event, Measure }
-import ./fixtures { good_order }
 import ./lookahead { Lookahead }
 import ./outlook { Forecast, Need, Outlook, Prospect }
 import ./pace { Pace }
 import ./records { Message, Order, Rating }
 import ./recovery { Goal }
 import ./review { Assessment }
-import ./samples { AheadQuestion, Question, ahead_question, plus, random_question, risky_question }
 import ./shop { Shop }
 import ./target { Tally }
+import ./tests/fixtures { good_order }
+import ./tests/samples {
+  AheadQuestion, Question, ahead_question, plus, random_question, risky_question,
+}
 import ./warnings { Stake, Warning }
 
 // One good order more: an open one that's done today, or a new one with this date.

@@ -1,4 +1,4 @@
-import ./fixtures { day }
+import ./tests/fixtures { day }
 
 fn held(announced: [Str], today: Str) -> Text {
   reviews_through(announced.map(day), day(today)).map(date => "{date}").join(" ")

@@ -1,5 +1,4 @@
 // Whole reports for shops whose buyers changed a rating.
-import ./fixtures { day, goal, shipped }
 import ./lookahead { Lookahead }
 import ./outlook { Outlook }
 import ./pace { ChosenPaces }
@@ -7,6 +6,7 @@ import ./policy { Policy, Rule }
 import ./records { Order, Rating, Stars }
 import ./report
 import ./shop { Shop }
+import ./tests/fixtures { day, goal, shipped }
 
 fn three_months() -> Rule { Rule { badge: goal("4.8"), window_months: [3] } }
 

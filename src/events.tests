@@ -1,4 +1,4 @@
-import ./fixtures { day, shipped, unshipped }
+import ./tests/fixtures { day, shipped, unshipped }
 
 // Returns the date and the outcome of each event that one order gives.
 fn judged(measure: Measure, take order: Order, as_of: Str) -> List<(Date, Outcome)> {

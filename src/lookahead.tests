@@ -1,5 +1,7 @@
-import ./fixtures { day, goal, late, on_time, policy_of, rated, shop_of, unshipped, usual_rule }
 import ./policy { Policy, Rule }
+import ./tests/fixtures {
+  day, goal, late, on_time, policy_of, rated, shop_of, unshipped, usual_rule,
+}
 
 const no_orders = ChosenPaces { orders: 0 }
 

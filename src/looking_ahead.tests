@@ -1,13 +1,13 @@
 // The section that looks ahead, in full, for a few shops.
-import ./fixtures { day, goal, good_order, on_time, policy_of, shipped, shop_of, unshipped }
 import ./lookahead { Lookahead, ReviewCount }
 import ./outlook { Outlook }
 import ./pace { ChosenPaces }
 import ./policy { Policy, Rule }
 import ./records { Message, Order, Rating }
 import ./report
-import ./samples { plus }
 import ./shop { Shop }
+import ./tests/fixtures { day, goal, good_order, on_time, policy_of, shipped, shop_of, unshipped }
+import ./tests/samples { plus }
 
 const potter: [u8] = embed "../examples/potter.json"
 

@@ -3,18 +3,18 @@ import random
 import time { Date }
 import ./calendar
 import ./events { Event, Measure, Source }
-import ./fixtures { day, good_order }
 import ./lookahead { Lookahead }
 import ./outlook { Need, Outlook }
 import ./pace { Pace, Stretch }
 import ./policy { Rule }
 import ./records { Message, Order, Rating }
 import ./review { Assessment, Grade, Standing }
-import ./samples {
-  AheadQuestion, Question, ahead_question, plus, random_question, random_shop, risky_question,
-}
 import ./shop { Shop }
 import ./target
+import ./tests/fixtures { day, good_order }
+import ./tests/samples {
+  AheadQuestion, Question, ahead_question, plus, random_question, random_shop, risky_question,
+}
 import ./warnings { Stake, Warning }
 
 // By this day, nothing in a random shop is open, and there's time to mend things for July's review.

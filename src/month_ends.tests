@@ -1,10 +1,10 @@
 // Whole reports for shops whose list of reviews ends in a short month.
-import ./fixtures { day, goal, on_time, shipped, shop_of }
 import ./lookahead { Lookahead }
 import ./outlook { Outlook }
 import ./pace { ChosenPaces }
 import ./policy { Policy, Rule }
 import ./report
+import ./tests/fixtures { day, goal, on_time, shipped, shop_of }
 
 const today = day("2027-04-01")
 

@@ -1,6 +1,6 @@
-import ./fixtures { day, late, on_time, policy_of, rated, shop_of, unshipped, usual_rule }
 import ./policy { Policy, Rule }
 import ./records { Message }
+import ./tests/fixtures { day, late, on_time, policy_of, rated, shop_of, unshipped, usual_rule }
 
 fn prospect_on(today: Str, entered: Shop) -> Prospect {
   Outlook.of(entered, day(today)).forecast.prospects[0]

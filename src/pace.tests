@@ -1,5 +1,5 @@
-import ./fixtures { day, on_time, rated, shipped, shop_of, unshipped }
 import ./records { Message, Order }
+import ./tests/fixtures { day, on_time, rated, shipped, shop_of, unshipped }
 
 const today = day("2026-06-15")
 

@@ -1,6 +1,6 @@
-import ./fixtures { day, late, on_time, policy_of, shop_of, usual_rule }
 import ./policy { Rule }
 import ./records { Order }
+import ./tests/fixtures { day, late, on_time, policy_of, shop_of, usual_rule }
 
 fn needed_in_june(orders: [Order], badge: Str) -> i128? {
   rule = Rule { ..usual_rule(), badge: fixtures.goal(badge) }

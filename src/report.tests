@@ -1,12 +1,12 @@
 import random
 import time { Date }
-import ./fixtures {
-  day, goal, late, on_time, policy_of, rated, shipped, shop_of, unshipped, usual_rule,
-}
 import ./policy { Policy, Rule }
 import ./records { Message, Order }
-import ./samples
 import ./shop { Shop }
+import ./tests/fixtures {
+  day, goal, late, on_time, policy_of, rated, shipped, shop_of, unshipped, usual_rule,
+}
+import ./tests/samples
 
 fn report_on(today: Str, entered: Shop) -> Text { render(Outlook.of(entered, day(today))) }
 

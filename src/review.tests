@@ -1,6 +1,8 @@
-import ./fixtures { day, goal, late, on_time, policy_of, rated, shop_of, unshipped, usual_rule }
 import ./policy { Policy }
 import ./records { Order }
+import ./tests/fixtures {
+  day, goal, late, on_time, policy_of, rated, shop_of, unshipped, usual_rule,
+}
 
 fn june(entered: Shop) -> Review { replay(entered, day("2026-06-01"))[0] }
 

@@ -1,10 +1,10 @@
 // Whole reports for shops that more good orders could hurt.
-import ./fixtures { day, goal, on_time, policy_of, rated, shipped, shop_of, unshipped }
 import ./outlook { Outlook }
 import ./policy { Policy, Rule }
 import ./records { Message }
 import ./report
 import ./shop { Shop }
+import ./tests/fixtures { day, goal, on_time, policy_of, rated, shipped, shop_of, unshipped }
 
 fn report_on(today: Str, entered: Shop) -> Text { report.render(Outlook.of(entered, day(today))) }
 

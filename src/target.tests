@@ -1,4 +1,4 @@
-import ./fixtures { goal }
+import ./tests/fixtures { goal }
 
 fn terms(text: Str) -> (Int, Int) { (goal(text).numerator, goal(text).denominator) }
 

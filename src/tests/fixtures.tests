@@ -1,9 +1,9 @@
 // Short ways to write the values that tests need.
 import time { Date }
-import ./policy { Policy, Rule }
-import ./records { Message, Order, Rating, Records, Stars }
-import ./shop { Shop }
-import ./target { Target }
+import ../policy { Policy, Rule }
+import ../records { Message, Order, Rating, Records, Stars }
+import ../shop { Shop }
+import ../target { Target }
 
 pub fn goal(text: Str) -> Target { Target.read(text) else panic("not a target") }
 

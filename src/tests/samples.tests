@@ -1,14 +1,14 @@
 // Random shops, and random questions to ask about them.
 import random
 import time { Date }
-import ./calendar
+import ../calendar
+import ../lookahead { Lookahead, ReviewCount }
+import ../outlook { Outlook }
+import ../pace { ChosenPaces, MonthlyCount }
+import ../policy { Policy, Rule }
+import ../records { Message, Order, Rating }
+import ../shop { Shop }
 import ./fixtures { day, goal }
-import ./lookahead { Lookahead, ReviewCount }
-import ./outlook { Outlook }
-import ./pace { ChosenPaces, MonthlyCount }
-import ./policy { Policy, Rule }
-import ./records { Message, Order, Rating }
-import ./shop { Shop }
 
 pub fn plus(date: Date, days: Int) -> Date { date.plus_days(days) else panic("off the calendar") }
 
