@@ -6,9 +6,9 @@ import ./policy { Policy, Rule }
 import ./records { Order, Rating, Stars }
 import ./report
 import ./shop { Shop }
-import ./tests/fixtures { day, goal, shipped }
+import ./tests/fixtures { day, target_of, shipped }
 
-fn three_months() -> Rule { Rule { badge: goal("4.8"), window_months: [3] } }
+fn three_months() -> Rule { Rule { badge: target_of("4.8"), window_months: [3] } }
 
 fn Shop.rate(edit self, id: Str, stars: Stars, on: Str) {
   edit order = @records.orders.get_or_insert(id, shipped("2026-06-01", "2026-06-01"))
@@ -48,7 +48,7 @@ test "two stars from August that are changed to five count in January" {
 }
 
 test "an old five that's lowered hurts, but not before the day of the change" {
-  var entered = pottery("2026-12-01", Rule { ..three_months(), probation: goal("4") })
+  var entered = pottery("2026-12-01", Rule { ..three_months(), probation: target_of("4") })
   entered.rate("vase", 5, "2026-08-10")
   entered.rate("vase", 1, "2026-12-10")
   expect report_on("2027-01-08", entered) == """
@@ -210,7 +210,7 @@ test "a low rating isn't listed if it's replaced that day, or is too old for eve
 }
 
 test "four stars from August that become one star bring probation in January" {
-  var entered = pottery("2026-09-01", Rule { ..three_months(), probation: goal("4") })
+  var entered = pottery("2026-09-01", Rule { ..three_months(), probation: target_of("4") })
   entered.records.orders.retain((id, _) => id != "jug")
   entered.rate("mug", 4, "2026-08-10")
   entered.rate("mug", 1, "2026-12-10")
@@ -239,7 +239,7 @@ test "four stars from August that become one star bring probation in January" {
 }
 
 test "a low rating after a low one has its own drop-out date, even with a five between" {
-  ratings = Rule { ..three_months(), probation: goal("4"), minimum: 5 }
+  ratings = Rule { ..three_months(), probation: target_of("4"), minimum: 5 }
   var entered = Shop { policy: Policy { reviews: [day("2026-09-01")], ratings } }
   for number in 1..=4 { entered.rate("bowl{number}", 5, "2026-11-05") }
   entered.rate("mug", 2, "2026-08-10")

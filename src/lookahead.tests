@@ -1,6 +1,6 @@
 import ./policy { Policy, Rule }
 import ./tests/fixtures {
-  day, goal, late, on_time, policy_of, rated, shop_of, unshipped, usual_rule,
+  day, target_of, late, on_time, policy_of, rated, shop_of, unshipped, usual_rule,
 }
 
 const no_orders = ChosenPaces { orders: 0 }
@@ -44,7 +44,7 @@ test "a score that's on the line has nothing to spare, and too few have no margi
 }
 
 test "under a target of nothing, every good order is to spare" {
-  terms = policy_of(Rule { badge: goal("0%"), window_months: [1] })
+  terms = policy_of(Rule { badge: target_of("0%"), window_months: [1] })
   entered = shop_of(on_time(3, "2026-06-05") + late(2, "2026-06-05"), terms)
   expect first_margin(entered, no_orders).spare == 3
 }
@@ -52,7 +52,7 @@ test "under a target of nothing, every good order is to spare" {
 test "ratings have stars to spare, and a pace for a measure with no rule is ignored" {
   terms = Policy {
     reviews: [day("2026-07-01")],
-    ratings: Rule { badge: goal("4.25"), window_months: [1] },
+    ratings: Rule { badge: target_of("4.25"), window_months: [1] },
   }
 
   entered = shop_of([rated(4, "2026-06-05")], terms)

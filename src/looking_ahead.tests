@@ -6,7 +6,9 @@ import ./policy { Policy, Rule }
 import ./records { Message, Order, Rating }
 import ./report
 import ./shop { Shop }
-import ./tests/fixtures { day, goal, good_order, on_time, policy_of, shipped, shop_of, unshipped }
+import ./tests/fixtures {
+  day, target_of, good_order, on_time, policy_of, shipped, shop_of, unshipped,
+}
 import ./tests/samples { plus }
 
 const potter: [u8] = embed "../examples/potter.json"
@@ -78,7 +80,7 @@ test "orders in hand are part of the pace" {
     Order { ..unshipped("2026-06-12"), extended_to: [day("2026-08-10")] },
   ]
 
-  terms = policy_of(Rule { badge: goal("80%"), window_months: [2] })
+  terms = policy_of(Rule { badge: target_of("80%"), window_months: [2] })
   expect section_on("2026-06-15", shop_of(spring + recent, terms), 3) == """
     Looking ahead, if all goes well
       Pace: 9 orders in 90 days
@@ -94,7 +96,13 @@ test "orders in hand are part of the pace" {
 }
 
 test "orders that are due next December leave this spring as it was" {
-  dispatch = Rule { badge: goal("95%"), probation: goal("80%"), window_months: [1], minimum: 5 }
+  dispatch = Rule {
+    badge: target_of("95%"),
+    probation: target_of("80%"),
+    window_months: [1],
+    minimum: 5,
+  }
+
   usual = List.filled_by(30, at => good_order(plus(day("2026-10-13"), 3 * at)))
   december =
     List.filled(each(0, 30), Order { placed: day("2027-01-05"), ship_by: day("2027-12-10") })
@@ -116,7 +124,7 @@ test "orders that are due next December leave this spring as it was" {
 }
 
 test "more orders in hand than a stretch of 30 days has new ones take none from the next" {
-  dispatch = Rule { badge: goal("95%"), probation: goal("80%"), window_months: [1] }
+  dispatch = Rule { badge: target_of("95%"), probation: target_of("80%"), window_months: [1] }
 
   // These are due 30 and 31 days after today.
   in_hand = List.filled(4, unshipped("2027-02-07")) + [unshipped("2027-02-08")]
@@ -138,8 +146,8 @@ test "more orders in hand than a stretch of 30 days has new ones take none from 
 
 test "a spell of probation parts the reviews with the badge" {
   terms = policy_of(Rule {
-    badge: goal("90%"),
-    probation: goal("85%"),
+    badge: target_of("90%"),
+    probation: target_of("85%"),
     window_months: [2, 6],
     widen_below: 12,
     minimum: 5,
@@ -164,7 +172,7 @@ test "a spell of probation parts the reviews with the badge" {
 }
 
 test "at a pace of none, only the open orders count" {
-  terms = policy_of(Rule { badge: goal("90%"), window_months: [1], minimum: 3 })
+  terms = policy_of(Rule { badge: target_of("90%"), window_months: [1], minimum: 3 })
   entered = shop_of(on_time(3, "2026-05-10") + [unshipped("2026-06-20")], terms)
   expect section_on("2026-06-01", entered, 2, ChosenPaces { orders: 0, ratings: 9 }) == """
     Looking ahead, if all goes well
@@ -182,8 +190,8 @@ test "new answers and ratings have to mature" {
   terms = Policy {
     reviews: [day("2026-06-30")],
     reply_days: 2,
-    replies: Rule { badge: goal("2/3"), window_months: [1] },
-    ratings: Rule { badge: goal("4.5"), window_months: [2], minimum: 2, wait_days: 5 },
+    replies: Rule { badge: target_of("2/3"), window_months: [1] },
+    ratings: Rule { badge: target_of("4.5"), window_months: [2], minimum: 2, wait_days: 5 },
   }
 
   order = Order {
@@ -210,7 +218,7 @@ test "new answers and ratings have to mature" {
 }
 
 test "a huge pace is counted exactly, and written without commas" {
-  dispatch = Rule { badge: goal("97%"), window_months: [3] }
+  dispatch = Rule { badge: target_of("97%"), window_months: [3] }
   entered = shop_of([], Policy { reviews: [day("2026-07-01")], dispatch })
   expect section_on("2026-06-15", entered, 2, ChosenPaces { orders: 1_000_000 }) == """
     Looking ahead, if all goes well

@@ -4,12 +4,12 @@ import ./outlook { Outlook }
 import ./pace { ChosenPaces }
 import ./policy { Policy, Rule }
 import ./report
-import ./tests/fixtures { day, goal, on_time, shipped, shop_of }
+import ./tests/fixtures { day, target_of, on_time, shipped, shop_of }
 
 const today = day("2027-04-01")
 
 fn reviewed_on(dates: [Str]) -> Policy {
-  dispatch = Rule { badge: goal("95%"), probation: goal("80%"), window_months: [1] }
+  dispatch = Rule { badge: target_of("95%"), probation: target_of("80%"), window_months: [1] }
   Policy { reviews: dates.map(day), dispatch }
 }
 

@@ -52,7 +52,8 @@ test "mistakes are listed from the last review's window on, with the dates that 
 }
 
 test "an old mistake is listed while a wider window can still bring it back" {
-  terms = policy_of(Rule { ..usual_rule(), badge: fixtures.goal("97%"), window_months: [1, 6] })
+  terms =
+    policy_of(Rule { ..usual_rule(), badge: fixtures.target_of("97%"), window_months: [1, 6] })
   orders = late(1, "2026-04-02") + on_time(10, "2026-05-05") + on_time(10, "2026-06-05")
   entered = shop_of(orders, terms)
 
@@ -69,7 +70,7 @@ test "asking about a later review doesn't hide a mistake that the next one count
 }
 
 test "when new ratings can't mature in time, a later review can be asked about" {
-  ratings = Rule { badge: fixtures.goal("4.5"), window_months: [3], wait_days: 10 }
+  ratings = Rule { badge: fixtures.target_of("4.5"), window_months: [3], wait_days: 10 }
   entered = shop_of([rated(3, "2026-06-05")], Policy { reviews: [day("2026-06-01")], ratings })
   expect prospect_on("2026-06-20", entered).for_badge is some(:good_orders(3, _, _))
   expect prospect_on("2026-06-21", entered).for_badge == :too_late(3)
@@ -81,8 +82,8 @@ test "when new ratings can't mature in time, a later review can be asked about" 
 
 test "there are warnings until the windows close" {
   ratings = Rule {
-    badge: fixtures.goal("4.5"),
-    probation: fixtures.goal("4.5"),
+    badge: fixtures.target_of("4.5"),
+    probation: fixtures.target_of("4.5"),
     window_months: [1, 3],
     widen_below: 2,
     wait_days: 10,
@@ -98,7 +99,7 @@ test "there are warnings until the windows close" {
 }
 
 test "a message that's still open can help after the window has closed" {
-  replies = Rule { badge: fixtures.goal("50%"), window_months: [1] }
+  replies = Rule { badge: fixtures.target_of("50%"), window_months: [1] }
   var entered = shop_of([], Policy { reviews: [day("2026-07-01")], replies })
   entered.records.inquiries["ignored"] = [Message { received: day("2026-06-10") }]
   entered.records.inquiries["today's"] = [Message { received: day("2026-06-30") }]
@@ -110,7 +111,7 @@ test "a message that's still open can help after the window has closed" {
 
 // Allows 45 days for an answer. July's windows go back from May 16, to April 17 or February 15.
 fn slow_replies(unanswered: [Str]) -> Shop {
-  replies = Rule { badge: fixtures.goal("50%"), window_months: [1, 3], widen_below: 2 }
+  replies = Rule { badge: fixtures.target_of("50%"), window_months: [1, 3], widen_below: 2 }
   var entered = shop_of([], Policy { reviews: [day("2026-07-01")], reply_days: 45, replies })
   for at, received in unanswered {
     entered.records.inquiries["{at}"] = [Message { received: day(received) }]
@@ -144,7 +145,7 @@ test "an answer that would shorten the window and then miss the target doesn't h
 }
 
 test "a perfect target is out of reach after a recent mistake" {
-  terms = policy_of(Rule { ..usual_rule(), badge: fixtures.goal("100%") })
+  terms = policy_of(Rule { ..usual_rule(), badge: fixtures.target_of("100%") })
   expect prospect_on("2026-06-20", shop_of(late(1, "2026-06-10"), terms)).for_badge == :out_of_reach
 }
 

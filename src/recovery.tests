@@ -3,7 +3,7 @@ import ./records { Order }
 import ./tests/fixtures { day, late, on_time, policy_of, shop_of, usual_rule }
 
 fn needed_in_june(orders: [Order], badge: Str) -> i128? {
-  rule = Rule { ..usual_rule(), badge: fixtures.goal(badge) }
+  rule = Rule { ..usual_rule(), badge: fixtures.target_of(badge) }
   june = day("2026-06-01")
   evidence = review.gather(shop_of(orders, policy_of(rule)), june, june)
   goal = Goal { line: rule.badge, minimum: rule.minimum }
@@ -42,5 +42,5 @@ test "a nearly perfect target can take more orders than an Int holds" {
 }
 
 test "one star takes nineteen five-star ratings to reach 4.8" {
-  expect shortfall(Tally { count: 1, points: 1 }, fixtures.goal("4.8"), 5) == 19
+  expect shortfall(Tally { count: 1, points: 1 }, fixtures.target_of("4.8"), 5) == 19
 }

@@ -4,7 +4,7 @@ import ./policy { Policy, Rule }
 import ./records { Message, Order }
 import ./shop { Shop }
 import ./tests/fixtures {
-  day, goal, late, on_time, policy_of, rated, shipped, shop_of, unshipped, usual_rule,
+  day, target_of, late, on_time, policy_of, rated, shipped, shop_of, unshipped, usual_rule,
 }
 import ./tests/samples
 
@@ -50,7 +50,7 @@ test "my standing names a measure that has too few events to judge" {
 }
 
 test "only my standing says \"by that review\", of parcels and of answers" {
-  rule = Rule { badge: goal("90%"), window_months: [3] }
+  rule = Rule { badge: target_of("90%"), window_months: [3] }
   orders = [shipped("2026-05-10", "2026-05-12"), shipped("2026-05-30", "2026-06-03")]
   var entered = shop_of(orders, Policy { ..policy_of(rule), replies: rule })
   entered.records.inquiries["not sent"] = [Message { received: day("2026-05-04") }]
@@ -66,8 +66,8 @@ test "only my standing says \"by that review\", of parcels and of answers" {
 
 test "an order that was canceled late says so, once that has happened" {
   dispatch = Rule {
-    badge: goal("95%"),
-    probation: goal("80%"),
+    badge: target_of("95%"),
+    probation: target_of("80%"),
     window_months: [1, 3, 6],
     widen_below: 3,
   }
@@ -113,8 +113,8 @@ test "a * has its footnote, whether it's only in the forecast or only in the his
 
 test "under a widened forecast, a mistake leads with the wider window's drop-out date" {
   dispatch = Rule {
-    badge: goal("95%"),
-    probation: goal("80%"),
+    badge: target_of("95%"),
+    probation: target_of("80%"),
     window_months: [1, 12],
     widen_below: 20,
   }
@@ -149,7 +149,7 @@ test "a near miss isn't rounded up to the target" {
 }
 
 test "ratings that can't be mended in time" {
-  ratings = Rule { badge: goal("4.8"), window_months: [3], wait_days: 14 }
+  ratings = Rule { badge: target_of("4.8"), window_months: [3], wait_days: 14 }
   orders = List.filled(2, rated(5, "2026-05-01")) + [rated(4, "2026-05-01"), rated(1, "2026-05-19")]
   text = report_on("2026-05-20", shop_of(orders, Policy { reviews: [day("2026-06-01")], ratings }))
   expect text.contains("So far: 4.66 from 3, below target (target 4.8)\n")
@@ -160,8 +160,8 @@ test "ratings that can't be mended in time" {
 }
 
 test "ratings and replies that can still be mended" {
-  replies = Rule { badge: goal("2/3"), window_months: [1] }
-  ratings = Rule { badge: goal("4.5"), window_months: [3], wait_days: 3 }
+  replies = Rule { badge: target_of("2/3"), window_months: [1] }
+  ratings = Rule { badge: target_of("4.5"), window_months: [3], wait_days: 3 }
   terms = Policy { reviews: [day("2026-06-01")], replies, ratings }
   var entered = shop_of([rated(4, "2026-05-10")], terms)
   entered.records.inquiries["vase"] = [
@@ -291,7 +291,7 @@ test "each late order is shown as the records had it, at the review or today" (s
 }
 
 test "a target that's out of reach" {
-  terms = policy_of(Rule { ..usual_rule(), badge: goal("100%") })
+  terms = policy_of(Rule { ..usual_rule(), badge: target_of("100%") })
   expect report_on("2026-05-20", shop_of(late(1, "2026-05-10"), terms))
     .contains("no number of on-time orders would do it at this review")
 }

@@ -1,7 +1,7 @@
 import ./policy { Policy }
 import ./records { Order }
 import ./tests/fixtures {
-  day, goal, late, on_time, policy_of, rated, shop_of, unshipped, usual_rule,
+  day, target_of, late, on_time, policy_of, rated, shop_of, unshipped, usual_rule,
 }
 
 fn june(entered: Shop) -> Review { replay(entered, day("2026-06-01"))[0] }
@@ -47,7 +47,7 @@ test "an extension past a review moves the order to the next one" {
 }
 
 test "the badge needs every measure, and one is enough for probation" {
-  ratings = Rule { badge: goal("4.8"), probation: goal("4.5"), window_months: [1] }
+  ratings = Rule { badge: target_of("4.8"), probation: target_of("4.5"), window_months: [1] }
   terms = Policy { ..policy_of(usual_rule()), ratings }
   (stars, expected) = each((4, Standing.badge), (3, Standing.no_badge), (2, Standing.probation))
   orders = List.filled(4, rated(5, "2026-05-10")) + [rated(stars, "2026-05-10")]

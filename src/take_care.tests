@@ -4,7 +4,7 @@ import ./policy { Policy, Rule }
 import ./records { Message }
 import ./report
 import ./shop { Shop }
-import ./tests/fixtures { day, goal, on_time, policy_of, rated, shipped, shop_of, unshipped }
+import ./tests/fixtures { day, target_of, on_time, policy_of, rated, shipped, shop_of, unshipped }
 
 fn report_on(today: Str, entered: Shop) -> Text { report.render(Outlook.of(entered, day(today))) }
 
@@ -13,8 +13,8 @@ fn from_july(take dispatch: Rule) -> Policy { Policy { reviews: [day("2026-07-01
 // June has five good orders and two late ones, and would stand alone with ten.
 fn quiet_june(good_in_april: Size, probation: Str?) -> Shop {
   rule = Rule {
-    badge: goal("90%"),
-    probation: probation.map(goal),
+    badge: target_of("90%"),
+    probation: probation.map(target_of),
     window_months: [1, 3],
     widen_below: 10,
   }
@@ -75,7 +75,13 @@ test "a shop that's on target is warned of probation, and then of the target" {
 }
 
 test "good orders alone can turn too few to judge into probation" {
-  rule = Rule { badge: goal("90%"), probation: goal("85%"), window_months: [3], minimum: 5 }
+  rule = Rule {
+    badge: target_of("90%"),
+    probation: target_of("85%"),
+    window_months: [3],
+    minimum: 5,
+  }
+
   var entered = shop_of([], policy_of(rule))
   entered.records.orders["late1"] = shipped("2026-05-30", "2026-06-03")
   expect report_on("2026-06-15", entered) == """
@@ -99,7 +105,13 @@ test "good orders alone can turn too few to judge into probation" {
 }
 
 test "under a perfect probation line, no larger number avoids it" {
-  rule = Rule { badge: goal("100%"), probation: goal("100%"), window_months: [3], minimum: 2 }
+  rule = Rule {
+    badge: target_of("100%"),
+    probation: target_of("100%"),
+    window_months: [3],
+    minimum: 2,
+  }
+
   var entered = shop_of([], from_july(rule))
   entered.records.orders["late1"] = unshipped("2026-06-08")
   expect report_on("2026-06-15", entered) == """
@@ -120,7 +132,7 @@ test "under a perfect probation line, no larger number avoids it" {
 }
 
 test "five-star ratings can cost the target, until the windows close" {
-  ratings = Rule { badge: goal("4.8"), window_months: [1, 3], widen_below: 4, wait_days: 3 }
+  ratings = Rule { badge: target_of("4.8"), window_months: [1, 3], widen_below: 4, wait_days: 3 }
   terms = Policy { reviews: [day("2026-07-01")], ratings }
   var entered = shop_of(List.filled(9, rated(5, "2026-04-10")), terms)
   entered.records.orders["b1"] = rated(3, "2026-06-05")
@@ -157,7 +169,7 @@ test "five-star ratings can cost the target, until the windows close" {
 }
 
 test "the window that fails can be a middle one" {
-  rule = Rule { badge: goal("75%"), window_months: [1, 2, 3], widen_below: 6 }
+  rule = Rule { badge: target_of("75%"), window_months: [1, 2, 3], widen_below: 6 }
   var entered = shop_of(on_time(8, "2026-04-10") + on_time(2, "2026-05-10"), from_july(rule))
   entered.records.orders["mlate1"] = shipped("2026-05-11", "2026-05-12")
   entered.records.orders["late1"] = shipped("2026-06-08", "2026-06-09")
@@ -182,8 +194,8 @@ test "the window that fails can be a middle one" {
 
 test "replies have their own noun, and the warning comes after both numbers" {
   replies = Rule {
-    badge: goal("75%"),
-    probation: goal("2/3"),
+    badge: target_of("75%"),
+    probation: target_of("2/3"),
     window_months: [1, 3],
     widen_below: 4,
   }

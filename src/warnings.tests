@@ -1,6 +1,6 @@
 import ./policy { Rule }
 import ./records { Order }
-import ./tests/fixtures { day, goal, late, on_time, policy_of, shop_of, unshipped, usual_rule }
+import ./tests/fixtures { day, target_of, late, on_time, policy_of, shop_of, unshipped, usual_rule }
 
 fn warning_in_june(orders: [Order], rule: Rule, stake: Stake) -> Warning? {
   evidence = review.gather(shop_of(orders, policy_of(rule)), day("2026-07-01"), day("2026-06-15"))
@@ -45,13 +45,13 @@ test "too few to judge can turn into probation, if there's a line" {
 
 test "one warning covers several dips, from the start of the first to the end of the last" {
   // It fails with 3 new orders, over two months, and again with 8, over one.
-  rule = Rule { badge: goal("9/11"), window_months: [1, 2, 3], widen_below: 10 }
+  rule = Rule { badge: target_of("9/11"), window_months: [1, 2, 3], widen_below: 10 }
   orders = on_time(9, "2026-04-10") + on_time(5, "2026-05-10") + late(2, "2026-06-08")
   expect numbers(warning_in_june(orders, rule, :badge)) == (3, 9)
 }
 
 test "the largest numbers that a policy can have take no longer" {
-  nearly_all = goal("9223372036854775806/9223372036854775807")
+  nearly_all = target_of("9223372036854775806/9223372036854775807")
   rule = Rule {
     badge: nearly_all,
     probation: nearly_all,

@@ -5,7 +5,7 @@ import ../records { Message, Order, Rating, Records, Stars }
 import ../shop { Shop }
 import ../target { Target }
 
-pub fn goal(text: Str) -> Target { Target.read(text) else panic("not a target") }
+pub fn target_of(text: Str) -> Target { Target.read(text) else panic("not a target") }
 
 pub fn day(text: Str) -> Date { Date.parse(text) else panic("not a date") }
 
@@ -35,8 +35,8 @@ pub fn good_order(date: Date) -> Order {
 // Looks at one month, or at three if that has fewer than ten events.
 pub fn usual_rule() -> Rule {
   Rule {
-    badge: goal("90%"),
-    probation: goal("75%"),
+    badge: target_of("90%"),
+    probation: target_of("75%"),
     window_months: [1, 3],
     widen_below: 10,
     minimum: 4,

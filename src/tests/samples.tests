@@ -8,7 +8,7 @@ import ../pace { ChosenPaces, MonthlyCount }
 import ../policy { Policy, Rule }
 import ../records { Message, Order, Rating }
 import ../shop { Shop }
-import ./fixtures { day, goal }
+import ./fixtures { day, target_of }
 
 pub fn plus(date: Date, days: Int) -> Date { date.plus_days(days) else panic("off the calendar") }
 
@@ -43,8 +43,8 @@ fn random_rule(edit rng: random.Rng, badges: [Str], probation: Str) -> Rule {
   widths: List<List<calendar.Months>> = [[2], [1, 3], [1, 2, 4]]
   minimum = 1 + rng.below(4)
   Rule {
-    badge: goal(badges[rng.below(badges.size)]),
-    probation: goal(probation),
+    badge: target_of(badges[rng.below(badges.size)]),
+    probation: target_of(probation),
     window_months: widths[rng.below(3)],
     widen_below: minimum + rng.below(8),
     minimum,
