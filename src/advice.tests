@@ -14,7 +14,7 @@ import ./shop { Shop }
 import ./target { Tally }
 import ./tests/fixtures { good_order }
 import ./tests/samples {
-  AheadQuestion, Question, ahead_question, plus, random_question, risky_question,
+  AheadQuestion, Question, ahead_question, many, plus, random_question, risky_question,
 }
 import ./warnings { Stake, Warning }
 
@@ -24,11 +24,7 @@ type Deed = finish(Event) | add(Date)
 // One number of a forecast, with what it promises.
 data Advice { asked: Question, review: Date, prospect: Prospect, need: Need, goal: Goal }
 
-// A test gets too few seeds to meet a closed window with open messages, so each gives many shops.
-fn advice_from(seed: u64) -> List<Advice> {
-  var rng = random.new(seed)
-  List.filled_by(40, _ => random_question(u64(rng.below(1 << 48)))).flat_map(advice_for)
-}
+fn advice_from(seed: u64) -> List<Advice> { many(40, random_question, seed).flat_map(advice_for) }
 
 fn advice_for(asked: Question) -> List<Advice> {
   coming = asked.ask().forecast
@@ -105,7 +101,7 @@ fn held_if_faultless(
   var entered = rewound(asked.shop, asked.today)
   for event in prospect.open { finish(edit entered, event, measure, asked.today) }
   for at, due in new_orders { entered.records.orders["good {at}"] = good_order(due) }
-  held = review.hold(date, review.gather(entered, date, date))
+  held = review.held_on(entered, date)
   held.assessments.first_where(found => found.measure == measure)
     else panic("the measure has a rule")
 }
@@ -202,8 +198,7 @@ fn new_orders_for(edit rng: random.Rng, need: Need?, open: [Event], today: Date)
 
 test "a seller who reaches the number and makes no new mistake gets what it promised" (seed: u64) {
   var rng = random.new(seed)
-  for _ in 0..40 {
-    asked = random_question(u64(rng.below(1 << 48)))
+  for asked in many(40, random_question, seed) {
     coming = asked.ask().forecast
     for prospect in coming.prospects {
       if new_orders_for(edit rng, prospect.for_badge, prospect.open, asked.today) is some(dates) {
@@ -222,8 +217,7 @@ test "a seller who reaches the number and makes no new mistake gets what it prom
 data Risk { asked: Question, review: Date, prospect: Prospect, stake: Stake, warning: Warning? }
 
 fn risks_from(seed: u64) -> List<Risk> {
-  var rng = random.new(seed)
-  List.filled_by(20, _ => risky_question(u64(rng.below(1 << 48)))).flat_map(asked => {
+  many(20, risky_question, seed).flat_map(asked => {
     Forecast { date, prospects, .. } = asked.ask().forecast
     prospects.flat_map(prospect => [
       Risk {
@@ -345,18 +339,12 @@ fn gone_well(asked: AheadQuestion, view: Lookahead) -> Shop {
   entered
 }
 
-fn real_review(entered: Shop, date: Date) -> review.Review {
-  review.hold(date, review.gather(entered, date, date))
-}
-
 test "if just the supposed events come and all go well, each real review is as shown" (seed: u64) {
-  var rng = random.new(seed)
-  for _ in 0..10 {
-    asked = ahead_question(u64(rng.below(1 << 48)))
+  for asked in many(10, ahead_question, seed) {
     view = asked.ask()
     entered = gone_well(asked, view)
     for shown in view.reviews {
-      held = real_review(entered, shown.date)
+      held = review.held_on(entered, shown.date)
       expect held.standing == shown.standing
       expect held.assessments.map(found => (found.measure, found.window, found.tally, found.grade))
         == shown.margins
@@ -368,8 +356,7 @@ test "if just the supposed events come and all go well, each real review is as s
 
 test "taking more orders changes no score whose windows miss their stretch" (seed: u64) {
   var rng = random.new(seed)
-  for _ in 0..10 {
-    asked = ahead_question(u64(rng.below(1 << 48)))
+  for asked in many(10, ahead_question, seed) {
     today = asked.today
     order = Order { placed: today, ship_by: plus(today, 1 + rng.below(240)) }
     stretch = stretch_of(order.ship_by, today)
@@ -446,8 +433,7 @@ test "losing what's to spare keeps the target at the real review, and one more m
   seed: u64,
 ) {
   var rng = random.new(seed)
-  for _ in 0..5 {
-    asked = ahead_question(u64(rng.below(1 << 48)))
+  for asked in many(5, ahead_question, seed) {
     view = asked.ask()
     entered = gone_well(asked, view)
     for shown in view.reviews {
@@ -456,7 +442,7 @@ test "losing what's to spare keeps the target at the real review, and one more m
         spare = margin.spare else continue
         for lost in [spare, spare + 1] {
           spoiled = after_losing(edit rng, entered, margin.assessment, shown.date, lost)
-          grade = real_review(spoiled, shown.date).assessments[at].grade
+          grade = review.held_on(spoiled, shown.date).assessments[at].grade
           expect (grade is :meets_target) == (lost == spare)
         }
       }

@@ -6,7 +6,7 @@ import ./policy { Policy, Rule }
 import ./records { Order, Rating, Stars }
 import ./report
 import ./shop { Shop }
-import ./tests/fixtures { day, target_of, shipped }
+import ./tests/fixtures { day, report_on, shipped, target_of }
 
 fn three_months() -> Rule { Rule { badge: target_of("4.8"), window_months: [3] } }
 
@@ -22,8 +22,6 @@ fn pottery(first_review: Str, take ratings: Rule) -> Shop {
   entered.rate("jug", 5, "2026-11-20")
   entered
 }
-
-fn report_on(today: Str, entered: Shop) -> Text { report.render(Outlook.of(entered, day(today))) }
 
 test "two stars from August that are changed to five count in January" {
   var entered = pottery("2026-09-01", Rule { ..three_months(), minimum: 3 })

@@ -1,6 +1,6 @@
 import ./policy { Policy, Rule }
 import ./tests/fixtures {
-  day, target_of, late, on_time, policy_of, rated, shop_of, unshipped, usual_rule,
+  day, late, on_time, policy_of, rated, shop_of, target_of, unshipped, usual_rule,
 }
 
 const no_orders = ChosenPaces { orders: 0 }

@@ -7,7 +7,7 @@ import ./records { Message, Order, Rating }
 import ./report
 import ./shop { Shop }
 import ./tests/fixtures {
-  day, target_of, good_order, on_time, policy_of, shipped, shop_of, unshipped,
+  day, good_order, on_time, policy_of, shipped, shop_of, target_of, unshipped,
 }
 import ./tests/samples { plus }
 

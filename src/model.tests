@@ -13,7 +13,7 @@ import ./shop { Shop }
 import ./target
 import ./tests/fixtures { day, good_order }
 import ./tests/samples {
-  AheadQuestion, Question, ahead_question, plus, random_question, random_shop, risky_question,
+  AheadQuestion, Question, ahead_question, many, plus, random_question, random_shop, risky_question,
 }
 import ./warnings { Stake, Warning }
 
@@ -233,7 +233,7 @@ test "listing the reviews that would have come next anyway changes no answer" (s
 // No random shop needs 200, unless its target is out of reach.
 fn orders_it_took(take entered: Shop, measure: Measure, wanted: [Grade]) -> i128? {
   for count in 0..200 {
-    held = review.hold(july, review.gather(entered, july, july))
+    held = review.held_on(entered, july)
     if wanted.has(held.assessments[Int(measure)].grade) { return count }
     entered.records.orders["good {count}"] = good_order(settled)
   }
@@ -300,9 +300,7 @@ fn check_warning(stated: Warning?, trials: [Trial], rule: Rule, stake: Stake) {
 }
 
 test "the warnings are those that trying each number in turn would give" (seed: u64) {
-  var rng = random.new(seed)
-  for _ in 0..20 {
-    asked = risky_question(u64(rng.below(1 << 48)))
+  for asked in many(20, risky_question, seed) {
     coming = asked.ask().forecast
     for prospect in coming.prospects {
       found = prospect.assessment
@@ -379,9 +377,7 @@ test "every mistake that can still count is listed, and drops out on its date" (
 }
 
 test "only a new rating brings an order back, once it was to drop out of a window" (seed: u64) {
-  var rng = random.new(seed)
-  for _ in 0..10 {
-    asked = random_question(u64(rng.below(1 << 48)))
+  for asked in many(10, random_question, seed) {
     history = review.replay(asked.shop, day("2027-03-31"))
     for at, prospect in asked.ask().forecast.prospects {
       for mistake in prospect.mistakes {
@@ -411,9 +407,7 @@ test "a change of rating alters no review or forecast from before its day" (seed
 }
 
 test "erasing the ratings that were replaced alters no forecast or review ahead" (seed: u64) {
-  var rng = random.new(seed)
-  for _ in 0..10 {
-    asked = ahead_question(u64(rng.below(1 << 48)))
+  for asked in many(10, ahead_question, seed) {
     var erased = copy asked
     for _, edit order in erased.shop.records.orders {
       known = order.ratings.filter(rating => rating.given <= asked.today)

@@ -4,7 +4,7 @@ import ./outlook { Outlook }
 import ./pace { ChosenPaces }
 import ./policy { Policy, Rule }
 import ./report
-import ./tests/fixtures { day, target_of, on_time, shipped, shop_of }
+import ./tests/fixtures { day, on_time, shipped, shop_of, target_of }
 
 const today = day("2027-04-01")
 

@@ -1,14 +1,12 @@
-import random
 import time { Date }
 import ./policy { Policy, Rule }
 import ./records { Message, Order }
 import ./shop { Shop }
 import ./tests/fixtures {
-  day, target_of, late, on_time, policy_of, rated, shipped, shop_of, unshipped, usual_rule,
+  day, late, on_time, policy_of, rated, report_on, shipped, shop_of, target_of, unshipped,
+  usual_rule,
 }
 import ./tests/samples
-
-fn report_on(today: Str, entered: Shop) -> Text { render(Outlook.of(entered, day(today))) }
 
 test "a shop on probation" {
   entered = shop_of(late(2, "2026-05-10") + on_time(3, "2026-05-10") + [unshipped("2026-06-25")])
@@ -270,9 +268,7 @@ fn late_text(entered: Shop, event: Event, as_of: Date, unsent: Str) -> Text {
 }
 
 test "each late order is shown as the records had it, at the review or today" (seed: u64) {
-  var rng = random.new(seed)
-  for _ in 0..10 {
-    asked = samples.random_question(u64(rng.below(1 << 48)))
+  for asked in samples.many(10, samples.random_question, seed) {
     if asked.shop.policy.dispatch is none { continue }
     view = asked.ask()
     sections = render(view).split_text("\n\n").list()

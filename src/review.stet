@@ -93,7 +93,8 @@ pub fn replay(shop: Shop, today: Date) -> List<Review> {
   calendar.reviews_through(shop.policy.reviews, today).map(date => held_on(shop, date))
 }
 
-fn held_on(shop: Shop, date: Date) -> Review {
+// Returns what the review of this day finds, going by what had happened by then.
+pub fn held_on(shop: Shop, date: Date) -> Review {
   claim if succeeds {
     result.date == date and rules.is_reviewed(shop, date, date, result.assessments, result.standing)
   }
@@ -161,7 +162,7 @@ fn open_in(window: Window, known: [Event]) -> Size {
   known.count(event => window.has(event.date) and event.outcome is :open(_))
 }
 
-pub fn hold(date: Date, evidence: [Evidence]) -> Review {
+fn hold(date: Date, evidence: [Evidence]) -> Review {
   assessments = evidence.map(assess)
   Review {
     date,

@@ -1,7 +1,7 @@
 import ./policy { Policy }
 import ./records { Order }
 import ./tests/fixtures {
-  day, target_of, late, on_time, policy_of, rated, shop_of, unshipped, usual_rule,
+  day, late, on_time, policy_of, rated, shop_of, target_of, unshipped, usual_rule,
 }
 
 fn june(entered: Shop) -> Review { replay(entered, day("2026-06-01"))[0] }

@@ -1,12 +1,10 @@
 // Whole reports for shops that more good orders could hurt.
-import ./outlook { Outlook }
 import ./policy { Policy, Rule }
 import ./records { Message }
-import ./report
 import ./shop { Shop }
-import ./tests/fixtures { day, target_of, on_time, policy_of, rated, shipped, shop_of, unshipped }
-
-fn report_on(today: Str, entered: Shop) -> Text { report.render(Outlook.of(entered, day(today))) }
+import ./tests/fixtures {
+  day, on_time, policy_of, rated, report_on, shipped, shop_of, target_of, unshipped,
+}
 
 fn from_july(take dispatch: Rule) -> Policy { Policy { reviews: [day("2026-07-01")], dispatch } }
 

@@ -1,6 +1,6 @@
 import ./policy { Rule }
 import ./records { Order }
-import ./tests/fixtures { day, target_of, late, on_time, policy_of, shop_of, unshipped, usual_rule }
+import ./tests/fixtures { day, late, on_time, policy_of, shop_of, target_of, unshipped, usual_rule }
 
 fn warning_in_june(orders: [Order], rule: Rule, stake: Stake) -> Warning? {
   evidence = review.gather(shop_of(orders, policy_of(rule)), day("2026-07-01"), day("2026-06-15"))

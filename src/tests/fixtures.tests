@@ -1,7 +1,9 @@
 // Short ways to write the values that tests need.
 import time { Date }
+import ../outlook { Outlook }
 import ../policy { Policy, Rule }
 import ../records { Message, Order, Rating, Records, Stars }
+import ../report
 import ../shop { Shop }
 import ../target { Target }
 
@@ -53,4 +55,8 @@ pub fn shop_of(orders: [Order], take terms: Policy = policy_of(usual_rule())) ->
   var entered = Records {}
   for at, order in orders { entered.orders["{at}"] = order }
   Shop { policy: terms, records: entered }
+}
+
+pub fn report_on(today: Str, entered: Shop) -> Text {
+  report.render(Outlook.of(entered, day(today)))
 }

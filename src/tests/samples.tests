@@ -12,6 +12,17 @@ import ./fixtures { day, target_of }
 
 pub fn plus(date: Date, days: Int) -> Date { date.plus_days(days) else panic("off the calendar") }
 
+// A test gets too few seeds to meet a rare case, such as a closed window with open messages. So
+// this makes `count` samples from one.
+pub fn many<T: Owned>(
+  count: Size,
+  sample: fn(u64) -> T fails calendar.OffCalendar,
+  seed: u64,
+) -> List<T> {
+  var rng = random.new(seed)
+  List.filled_by(count, _ => sample(u64(rng.below(1 << 48))))
+}
+
 fn random_messages(edit rng: random.Rng, from: Date) -> List<Message> {
   List.filled_by(rng.below(3), _ => {
     received = plus(from, rng.below(3))
