@@ -1,192 +1,8 @@
+// What the report has to show for any shop. The examples are in tests/reports.
 import time { Date }
-import ./policy { Policy, Rule }
-import ./records { Message, Order }
 import ./shop { Shop }
-import ./tests/fixtures {
-  day, late, on_time, policy_of, rated, report_on, shipped, shop_of, target_of, unshipped,
-  usual_rule,
-}
+import ./tests/fixtures { day, late }
 import ./tests/samples
-
-test "a shop on probation" {
-  entered = shop_of(late(2, "2026-05-10") + on_time(3, "2026-05-10") + [unshipped("2026-06-25")])
-  expect report_on("2026-06-20", entered) == """
-    Standing on 2026-06-20: probation, by the review of 2026-06-01
-      Dispatch: below the probation line
-        order 0, due 2026-05-10, not sent by that review
-        order 1, due 2026-05-10, not sent by that review
-
-    Review             Standing   Dispatch
-    2026-06-01         probation  3/5 (60.0%)*
-    2026-07-01 so far  probation  3/5 (60.0%)*
-    * The window was widened for low volume.
-
-    Dispatch at the review of 2026-07-01
-      Counts orders due from 2026-04-01 to 2026-06-30 (widened to 3 months)
-      So far: 3/5 (60.0%), below the probation line (target 90%, probation below 75%)
-      To avoid probation: 3 more on-time orders, due from 2026-04-01 to 2026-06-30
-      To meet the target: 10 more on-time orders, due from 2026-06-01 to 2026-06-30
-      Hurting: order 0, due 2026-05-10, not sent
-        Drops out on 2026-09-01, or 2026-07-01 if the window is shortened to 1 month
-      Hurting: order 1, due 2026-05-10, not sent
-        Drops out on 2026-09-01, or 2026-07-01 if the window is shortened to 1 month
-      Still open: order 5, due 2026-06-25
-
-    """
-}
-
-test "a shop with no orders and no reviews" {
-  text = report_on("2026-05-20", shop_of([]))
-  expect text.starts_with("Standing on 2026-05-20: not reviewed yet\n")
-  expect text.contains("none, too few to judge (target 90%, probation below 75%, minimum 4)")
-}
-
-test "my standing names a measure that has too few events to judge" {
-  expect report_on("2026-06-20", shop_of(on_time(1, "2026-05-10"))).starts_with(
-    "Standing on 2026-06-20: no badge, by the review of 2026-06-01\n  Dispatch: too few to judge\n\n"
-  )
-}
-
-test "only my standing says \"by that review\", of parcels and of answers" {
-  rule = Rule { badge: target_of("90%"), window_months: [3] }
-  orders = [shipped("2026-05-10", "2026-05-12"), shipped("2026-05-30", "2026-06-03")]
-  var entered = shop_of(orders, Policy { ..policy_of(rule), replies: rule })
-  entered.records.inquiries["not sent"] = [Message { received: day("2026-05-04") }]
-  expect report_on("2026-06-20", entered).lines().filter(line => line.contains(" sent")) == [
-    "    order 0, due 2026-05-10, sent 2026-05-12",
-    "    order 1, due 2026-05-30, not sent by that review",
-    "    inquiry not sent, due 2026-05-05, not sent by that review",
-    "  Hurting: order 0, due 2026-05-10, sent 2026-05-12",
-    "  Hurting: order 1, due 2026-05-30, sent 2026-06-03",
-    "  Hurting: inquiry not sent, due 2026-05-05, not sent",
-  ]
-}
-
-test "an order that was canceled late says so, once that has happened" {
-  dispatch = Rule {
-    badge: target_of("95%"),
-    probation: target_of("80%"),
-    window_months: [1, 3, 6],
-    widen_below: 3,
-  }
-
-  terms = Policy { reviews: [day("2027-01-01")], dispatch }
-  var entered = shop_of(on_time(2, "2026-12-05"), terms)
-  entered.records.orders["cup"] = Order { ..unshipped("2026-12-10"), canceled: day("2026-12-12") }
-  entered.records.orders["jug"] = Order { ..unshipped("2026-12-20"), canceled: day("2027-01-04") }
-  entered.records.orders["mug"] = Order { ..unshipped("2026-12-28"), canceled: day("2027-01-09") }
-  expect report_on("2027-01-08", entered) == """
-    Standing on 2027-01-08: probation, by the review of 2027-01-01
-      Dispatch: below the probation line
-        order cup, due 2026-12-10, canceled 2026-12-12
-        order jug, due 2026-12-20, not sent by that review
-        order mug, due 2026-12-28, not sent by that review
-
-    Review             Standing   Dispatch
-    2027-01-01         probation  2/5 (40.0%)
-    2027-02-01 so far  probation  2/5 (40.0%)*
-    * The window was widened for low volume.
-
-    Dispatch at the review of 2027-02-01
-      Counts orders due from 2026-11-01 to 2027-01-31 (widened to 3 months)
-      So far: 2/5 (40.0%), below the probation line (target 95%, probation below 80%)
-      To avoid probation: 3 more on-time orders, due from 2027-01-01 to 2027-01-31
-      To meet the target: 3 more on-time orders, due from 2027-01-01 to 2027-01-31
-      Hurting: order cup, due 2026-12-10, canceled 2026-12-12
-        Drops out on 2027-04-01, or 2027-02-01 if the window is shortened to 1 month, or 2027-07-01 if the window is widened to 6 months
-      Hurting: order jug, due 2026-12-20, canceled 2027-01-04
-        Drops out on 2027-04-01, or 2027-02-01 if the window is shortened to 1 month, or 2027-07-01 if the window is widened to 6 months
-      Hurting: order mug, due 2026-12-28, not sent
-        Drops out on 2027-04-01, or 2027-02-01 if the window is shortened to 1 month, or 2027-07-01 if the window is widened to 6 months
-
-    """
-}
-
-test "a * has its footnote, whether it's only in the forecast or only in the history" {
-  (may, june) = each((10, 1), (1, 10))
-  text = report_on("2026-06-20", shop_of(on_time(may, "2026-05-10") + on_time(june, "2026-06-10")))
-  expect text.count("%)*\n") == 1
-  expect text.contains("\n* The window was widened for low volume.\n")
-}
-
-test "under a widened forecast, a mistake leads with the wider window's drop-out date" {
-  dispatch = Rule {
-    badge: target_of("95%"),
-    probation: target_of("80%"),
-    window_months: [1, 12],
-    widen_below: 20,
-  }
-
-  terms = Policy { reviews: [day("2027-01-01")], dispatch }
-  var entered = shop_of(on_time(2, "2026-12-10"), terms)
-  entered.records.orders["late1"] = shipped("2026-11-10", "2026-11-12")
-  expect report_on("2027-01-08", entered) == """
-    Standing on 2027-01-08: probation, by the review of 2027-01-01
-      Dispatch: below the probation line
-        order late1, due 2026-11-10, sent 2026-11-12
-
-    Review             Standing   Dispatch
-    2027-01-01         probation  2/3 (66.6%)*
-    2027-02-01 so far  probation  2/3 (66.6%)*
-    * The window was widened for low volume.
-
-    Dispatch at the review of 2027-02-01
-      Counts orders due from 2026-02-01 to 2027-01-31 (widened to 12 months)
-      So far: 2/3 (66.6%), below the probation line (target 95%, probation below 80%)
-      To avoid probation: 2 more on-time orders, due from 2026-02-01 to 2027-01-31
-      To meet the target: 17 more on-time orders, due from 2026-02-01 to 2027-01-31
-      Hurting: order late1, due 2026-11-10, sent 2026-11-12
-        Drops out on 2027-12-01, or 2027-02-01 if the window is shortened to 1 month
-
-    """
-}
-
-test "a near miss isn't rounded up to the target" {
-  orders = on_time(1808, "2026-05-10") + late(201, "2026-05-10")
-  expect report_on("2026-05-20", shop_of(orders)).contains("1808/2009 (89.9%), below target")
-}
-
-test "ratings that can't be mended in time" {
-  ratings = Rule { badge: target_of("4.8"), window_months: [3], wait_days: 14 }
-  orders = List.filled(2, rated(5, "2026-05-01")) + [rated(4, "2026-05-01"), rated(1, "2026-05-19")]
-  text = report_on("2026-05-20", shop_of(orders, Policy { reviews: [day("2026-06-01")], ratings }))
-  expect text.contains("So far: 4.66 from 3, below target (target 4.8)\n")
-  expect text.contains("2 more five-star ratings, but it's too late for this review\n")
-  expect text.contains(
-    "Not mature yet: order 3, 1 star, rated 2026-05-19\n    Drops out on 2026-10-01\n"
-  )
-}
-
-test "ratings and replies that can still be mended" {
-  replies = Rule { badge: target_of("2/3"), window_months: [1] }
-  ratings = Rule { badge: target_of("4.5"), window_months: [3], wait_days: 3 }
-  terms = Policy { reviews: [day("2026-06-01")], replies, ratings }
-  var entered = shop_of([rated(4, "2026-05-10")], terms)
-  entered.records.inquiries["vase"] = [
-    Message { received: day("2026-05-04"), answered: day("2026-05-06") },
-  ]
-  expect report_on("2026-05-20", entered) == """
-    Standing on 2026-05-20: not reviewed yet
-
-    Review             Standing  Replies     Ratings
-    2026-06-01 so far  no badge  0/1 (0.0%)  4.00 from 1
-
-    Replies at the review of 2026-06-01
-      Counts conversations begun from 2026-04-30 to 2026-05-30 (1 month)
-      So far: 0/1 (0.0%), below target (target 2/3)
-      To meet the target: 2 more prompt answers, in conversations begun from 2026-04-30 to 2026-05-30
-      Hurting: inquiry vase, due 2026-05-05, sent 2026-05-06
-        Drops out on 2026-07-01
-
-    Ratings at the review of 2026-06-01
-      Counts ratings given from 2026-02-26 to 2026-05-28 (3 months)
-      So far: 4.00 from 1, below target (target 4.5)
-      To meet the target: 1 more five-star rating, given from 2026-02-26 to 2026-05-28
-      Hurting: order 0, 4 stars, rated 2026-05-10
-        Drops out on 2026-09-01
-
-    """
-}
 
 fn expect_need(section: Str, label: Str, need: Need?) {
   line = section.lines().first_where(line => line.starts_with("  {label}: "))
@@ -284,12 +100,6 @@ test "each late order is shown as the records had it, at the review or today" (s
       expect sections[2].contains("  {effect_text(effect)}: {expected}\n")
     }
   }
-}
-
-test "a target that's out of reach" {
-  terms = policy_of(Rule { ..usual_rule(), badge: target_of("100%") })
-  expect report_on("2026-05-20", shop_of(late(1, "2026-05-10"), terms))
-    .contains("no number of on-time orders would do it at this review")
 }
 
 test "an id can't add a line or control the terminal" {

@@ -1,17 +1,15 @@
-// The section that looks ahead, in full, for a few shops.
-import ./lookahead { Lookahead, ReviewCount }
-import ./outlook { Outlook }
-import ./pace { ChosenPaces }
-import ./policy { Policy, Rule }
-import ./records { Message, Order, Rating }
-import ./report
-import ./shop { Shop }
-import ./tests/fixtures {
-  day, good_order, on_time, policy_of, shipped, shop_of, target_of, unshipped,
-}
-import ./tests/samples { plus }
+// Reports that end with the section that looks ahead.
+import ../../lookahead { Lookahead, ReviewCount }
+import ../../outlook { Outlook }
+import ../../pace { ChosenPaces }
+import ../../policy { Policy, Rule }
+import ../../records { Message, Order, Rating }
+import ../../report
+import ../../shop { Shop }
+import ../fixtures { day, good_order, on_time, policy_of, shipped, shop_of, target_of, unshipped }
+import ../samples { plus }
 
-const potter: [u8] = embed "../examples/potter.json"
+const potter: [u8] = embed "../../../examples/potter.json"
 
 // The section follows a blank line, and the report before it is the same as without it.
 fn section_on(

@@ -1,12 +1,12 @@
-// Whole reports for shops whose buyers changed a rating.
-import ./lookahead { Lookahead }
-import ./outlook { Outlook }
-import ./pace { ChosenPaces }
-import ./policy { Policy, Rule }
-import ./records { Order, Rating, Stars }
-import ./report
-import ./shop { Shop }
-import ./tests/fixtures { day, report_on, shipped, target_of }
+// Reports that show how a rating counts once its buyer has changed it.
+import ../../lookahead { Lookahead }
+import ../../outlook { Outlook }
+import ../../pace { ChosenPaces }
+import ../../policy { Policy, Rule }
+import ../../records { Rating, Stars }
+import ../../report
+import ../../shop { Shop }
+import ../fixtures { day, report_on, shipped, target_of }
 
 fn three_months() -> Rule { Rule { badge: target_of("4.8"), window_months: [3] } }
 

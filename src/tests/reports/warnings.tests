@@ -1,8 +1,8 @@
-// Whole reports for shops that more good orders could hurt.
-import ./policy { Policy, Rule }
-import ./records { Message }
-import ./shop { Shop }
-import ./tests/fixtures {
+// Reports that warn of how more good orders could hurt.
+import ../../policy { Policy, Rule }
+import ../../records { Message }
+import ../../shop { Shop }
+import ../fixtures {
   day, on_time, policy_of, rated, report_on, shipped, shop_of, target_of, unshipped,
 }
 

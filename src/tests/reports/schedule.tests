@@ -1,10 +1,10 @@
-// Whole reports for shops whose list of reviews ends in a short month.
-import ./lookahead { Lookahead }
-import ./outlook { Outlook }
-import ./pace { ChosenPaces }
-import ./policy { Policy, Rule }
-import ./report
-import ./tests/fixtures { day, on_time, shipped, shop_of, target_of }
+// Reports that show on which days the reviews are held.
+import ../../lookahead { Lookahead }
+import ../../outlook { Outlook }
+import ../../pace { ChosenPaces }
+import ../../policy { Policy, Rule }
+import ../../report
+import ../fixtures { day, on_time, shipped, shop_of, target_of }
 
 const today = day("2027-04-01")
 
