@@ -1,6 +1,4 @@
 // Reports that show today's standing, and the table of reviews and scores.
-import ../../policy
-import ../../records
 import ../fixtures { late, on_time, report_on, shop_of, unshipped }
 
 test "a shop on probation" {

@@ -1,21 +1,21 @@
 // Tries the whole library on random shops: against a plain model, and by taking its advice.
 import random
 import time { Date }
-import ./calendar
-import ./events { Event, Measure, Source }
-import ./lookahead { Lookahead }
-import ./outlook { Need, Outlook }
-import ./pace { Pace, Stretch }
-import ./policy { Rule }
-import ./records { Message, Order, Rating }
-import ./review { Assessment, Grade, Standing }
-import ./shop { Shop }
-import ./target
-import ./tests/fixtures { day, good_order }
-import ./tests/samples {
+import ../../calendar
+import ../../events { Event, Measure, Source }
+import ../../lookahead { Lookahead }
+import ../../outlook { Need, Outlook }
+import ../../pace { Pace, Stretch }
+import ../../policy { Rule }
+import ../../records { Message, Order, Rating }
+import ../../review { Assessment, Grade, Standing }
+import ../../shop { Shop }
+import ../../target
+import ../../warnings { Stake, Warning }
+import ../fixtures { day, good_order }
+import ../samples {
   AheadQuestion, Question, ahead_question, many, plus, random_question, random_shop, risky_question,
 }
-import ./warnings { Stake, Warning }
 
 // By this day, nothing in a random shop is open, and there's time to mend things for July's review.
 const settled = day("2026-06-22")
