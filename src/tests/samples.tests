@@ -12,6 +12,9 @@ import ./fixtures { day, target_of }
 
 pub fn plus(date: Date, days: Int) -> Date { date.plus_days(days) else panic("off the calendar") }
 
+// Days 1 to 30 after today are the first stretch, days 31 to 60 the second, and so on.
+pub fn stretch_of(date: Date, today: Date) -> Int { time.days_between(today, date).ceil_div(30) }
+
 // A test gets too few seeds to meet a rare case, such as a closed window with open messages. So
 // this makes `count` samples from one.
 pub fn many<T: Owned>(
@@ -62,6 +65,9 @@ fn random_rule(edit rng: random.Rng, badges: [Str], probation: Str) -> Rule {
     wait_days: u32(rng.below(6)),
   }
 }
+
+// By this day, nothing in a random shop is open, and there's time to mend things for July's review.
+pub const settled = day("2026-06-22")
 
 pub fn random_shop(seed: u64) -> Shop {
   var rng = random.new(seed)

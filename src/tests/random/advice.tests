@@ -2,14 +2,15 @@
 import random
 import time { Date }
 import ../../calendar
-import ../../events { Event }
-import ../../outlook { Forecast, Need, Prospect }
+import ../../events { Event, Measure }
+import ../../outlook { Forecast, Need, Outlook, Prospect }
 import ../../recovery { Goal }
-import ../../review { Assessment }
+import ../../review { Assessment, Grade }
+import ../../shop { Shop }
 import ../../target { Tally }
 import ../../warnings { Stake, Warning }
-import ../fixtures { good_order }
-import ../samples { Question, many, plus, random_question, risky_question }
+import ../fixtures { day, good_order }
+import ../samples { Question, many, plus, random_question, random_shop, risky_question, settled }
 import ./seller { finish, rewound }
 
 // One good order more: an open one that's done today, or a new one with this date.
@@ -121,7 +122,7 @@ test "the first and last of the stated dates count, and the days beyond them don
 test "nothing less works, and nothing at all once it's too late or out of reach" (seed: u64) {
   var rng = random.new(seed)
   for advice in advice_from(seed) {
-    long_ago = fixtures.day("2026-01-01")
+    long_ago = day("2026-01-01")
     newest_first = advice.finishing(long_ago, advice.prospect.assessment.window.last).reversed()
     plans = [
       advice.possible(edit rng, long_ago, advice.review, 12),
@@ -135,6 +136,35 @@ test "nothing less works, and nothing at all once it's too late or out of reach"
       }
     }
   }
+}
+
+// Enters good orders one at a time, until July's review gives the measure one of the wanted grades.
+// No random shop needs 200, unless its target is out of reach.
+fn orders_it_took(take entered: Shop, measure: Measure, wanted: [Grade]) -> i128? {
+  july = day("2026-07-01")
+  for count in 0..200 {
+    held = review.held_on(entered, july)
+    if wanted.has(held.assessments[Int(measure)].grade) { return count }
+    entered.records.orders["good {count}"] = good_order(settled)
+  }
+
+  none
+}
+
+fn orders_stated(need: Need?) -> i128? {
+  match need else return 0 {
+    :good_orders(count, _, _) => count
+    :too_late(_) => panic("there's still time")
+    :out_of_reach => none
+  }
+}
+
+test "the stated number of good orders is the first that works" (seed: u64, measure: Measure) {
+  entered = random_shop(seed)
+  prospect = Outlook.of(entered, settled).forecast.prospects[Int(measure)]
+  expect orders_stated(prospect.for_badge) == orders_it_took(entered, measure, [:meets_target])
+  expect orders_stated(prospect.to_avoid_probation)
+    == orders_it_took(entered, measure, [:meets_target, :below_target, :too_few])
 }
 
 // Returns the dates of the new orders that make up the number, or none if nothing was promised.

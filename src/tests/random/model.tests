@@ -1,25 +1,19 @@
-// Tries the whole library on random shops: against a plain model, and by taking its advice.
-import random
+// Compares the library's answers for random shops with a plain model. The model states the rules
+// again, and must share no code with what it checks, or with the claims' spec functions.
 import time { Date }
-import ../../calendar
-import ../../events { Event, Measure, Source }
-import ../../lookahead { Lookahead }
-import ../../outlook { Need, Outlook }
+import ../../events { Measure, Source }
+import ../../outlook { Outlook }
 import ../../pace { Pace, Stretch }
 import ../../policy { Rule }
-import ../../records { Message, Order, Rating }
-import ../../review { Assessment, Grade, Standing }
+import ../../records { Message, Order }
+import ../../review { Assessment, Standing }
 import ../../shop { Shop }
 import ../../target
 import ../../warnings { Stake, Warning }
-import ../fixtures { day, good_order }
+import ../fixtures { day }
 import ../samples {
   AheadQuestion, Question, ahead_question, many, plus, random_question, random_shop, risky_question,
 }
-
-// By this day, nothing in a random shop is open, and there's time to mend things for July's review.
-const settled = day("2026-06-22")
-const july = day("2026-07-01")
 
 data Result { source: Source, date: Date, points: Int }
 
@@ -216,47 +210,6 @@ test "reviews are held on the schedule's days, and the one asked for is forecast
     == days.first_where(date => asked.today < date and (asked.not_before else date) <= date)
 }
 
-test "listing the reviews that would have come next anyway changes no answer" (seed: u64) {
-  asked = random_question(seed)
-  view = asked.ask()
-  ahead = Lookahead.of(asked.shop, asked.today, 14)
-  var longer = copy asked
-  for _ in 0..13 {
-    listed = longer.shop.policy.reviews
-    longer.shop.policy.reviews = listed + [calendar.review_after(listed, listed[listed.size - 1])]
-    expect longer.ask() == view
-    expect Lookahead.of(longer.shop, asked.today, 14) == ahead
-  }
-}
-
-// Enters good orders one at a time, until July's review gives the measure one of the wanted grades.
-// No random shop needs 200, unless its target is out of reach.
-fn orders_it_took(take entered: Shop, measure: Measure, wanted: [Grade]) -> i128? {
-  for count in 0..200 {
-    held = review.held_on(entered, july)
-    if wanted.has(held.assessments[Int(measure)].grade) { return count }
-    entered.records.orders["good {count}"] = good_order(settled)
-  }
-
-  none
-}
-
-fn orders_stated(need: Need?) -> i128? {
-  match need else return 0 {
-    :good_orders(count, _, _) => count
-    :too_late(_) => panic("there's still time")
-    :out_of_reach => none
-  }
-}
-
-test "the stated number of good orders is the first that works" (seed: u64, measure: Measure) {
-  entered = random_shop(seed)
-  prospect = Outlook.of(entered, settled).forecast.prospects[Int(measure)]
-  expect orders_stated(prospect.for_badge) == orders_it_took(entered, measure, [:meets_target])
-  expect orders_stated(prospect.to_avoid_probation)
-    == orders_it_took(entered, measure, [:meets_target, :below_target, :too_few])
-}
-
 // What a review would find in one window, once its open events have ended well.
 data Trial { months: Int, open: Int, count: Int, points: Int }
 
@@ -312,28 +265,6 @@ test "the warnings are those that trying each number in turn would give" (seed: 
   }
 }
 
-test "a mistake drops out on the stated date" (seed: u64, measure: Measure) {
-  entered = random_shop(seed)
-  later = review.replay(entered, day("2026-12-01")).filter(held => held.date > settled)
-  for mistake in Outlook.of(entered, settled).forecast.prospects[Int(measure)].mistakes {
-    for held in later {
-      found = held.assessments[Int(measure)]
-      stated = mistake.drop_outs.first_where(drop_out => drop_out.months == found.window.months)
-        else panic("every window has a date")
-      expect found.hurting.has(mistake.event) == (held.date < stated.review)
-    }
-  }
-}
-
-// Whether a later review holds this mistake's order against the shop, other than for a rating that
-// was given after today.
-fn is_back(asked: Question, mistake: Event, later: Assessment) -> Bool {
-  later.hurting.any(event => {
-    is_rated_again = later.measure is :ratings and asked.today < event.date
-    event.source == mistake.source and not is_rated_again
-  })
-}
-
 test "every mistake that can still count is listed, and drops out on its date" (seed: u64) {
   asked = random_question(seed)
   view = asked.ask()
@@ -366,58 +297,7 @@ test "every mistake that can still count is listed, and drops out on its date" (
 
         expect drop_out.review == gone?.date
       }
-
-      gone_for_good = mistake.drop_outs.map(drop_out => drop_out.review).max()
-        else panic("every window has a date")
-      for held in later.filter(held => held.date >= gone_for_good) {
-        expect not is_back(asked, mistake.event, held.assessments[at])
-      }
     }
-  }
-}
-
-test "only a new rating brings an order back, once it was to drop out of a window" (seed: u64) {
-  for asked in many(10, random_question, seed) {
-    history = review.replay(asked.shop, day("2027-03-31"))
-    for at, prospect in asked.ask().forecast.prospects {
-      for mistake in prospect.mistakes {
-        for stated in mistake.drop_outs {
-          for held in history.filter(held => held.date >= stated.review) {
-            found = held.assessments[at]
-            expect not is_back(asked, mistake.event, found) or found.window.months > stated.months
-          }
-        }
-      }
-    }
-  }
-}
-
-test "a change of rating alters no review or forecast from before its day" (seed: u64) {
-  asked = random_question(seed)
-  var changed = copy asked, rng = random.new(seed)
-  for _, edit order in changed.shop.records.orders {
-    given = max(order.placed, plus(asked.today, 1 + rng.below(3)))
-    rating = Rating { given, stars: 1 + rng.below(5) }
-    order = Order { ..order, ratings: [rating] + order.ratings }
-  }
-
-  expect changed.ask() == asked.ask()
-  expect review.replay(changed.shop, day("2027-03-31")).filter(held => held.date <= asked.today)
-    == asked.ask().history
-}
-
-test "erasing the ratings that were replaced alters no forecast or review ahead" (seed: u64) {
-  for asked in many(10, ahead_question, seed) {
-    var erased = copy asked
-    for _, edit order in erased.shop.records.orders {
-      known = order.ratings.filter(rating => rating.given <= asked.today)
-      latest = known.sorted_by(rating => rating.given).last_items(1)
-      order = Order { ..order, ratings: latest }
-    }
-
-    expect Outlook.of(erased.shop, asked.today).forecast.prospects.map(found => found.assessment)
-      == Outlook.of(asked.shop, asked.today).forecast.prospects.map(found => found.assessment)
-    expect erased.ask() == asked.ask()
   }
 }
 

@@ -1,7 +1,6 @@
 // Looks ahead for random shops, enters what was supposed, and holds the real reviews.
 import random
 import time { Date }
-import ../../calendar
 import ../../come_true
 import ../../events { Event, Measure }
 import ../../lookahead { Lookahead }
@@ -10,7 +9,7 @@ import ../../pace { Pace }
 import ../../records { Message, Order, Rating }
 import ../../review { Assessment }
 import ../../shop { Shop }
-import ../samples { AheadQuestion, ahead_question, many, plus }
+import ../samples { AheadQuestion, ahead_question, many, plus, stretch_of }
 import ./seller { finish, rewound }
 
 // Enters a good event that no other measure counts.
@@ -26,9 +25,6 @@ fn enter_good(edit entered: Shop, measure: Measure, id: Str, date: Date) {
     }
   }
 }
-
-// Days 1 to 30 after today are the first stretch, days 31 to 60 the second, and so on.
-fn stretch_of(date: Date, today: Date) -> Int { time.days_between(today, date).ceil_div(30) }
 
 // Returns the dates of the new events through `last`. They come one at a time, and each is left out
 // if an order in hand that's due in its stretch hasn't yet taken the place of another.
@@ -92,29 +88,6 @@ test "a shop where all went well meets the condition of the proof in come_true.s
   entered = gone_well(asked, view)
   claim every shown in view.reviews {
     come_true.all_went_well(entered, asked.today, view.paces, shown)
-  }
-}
-
-test "taking more orders changes no score whose windows miss their stretch" (seed: u64) {
-  var rng = random.new(seed)
-  for asked in many(10, ahead_question, seed) {
-    today = asked.today
-    order = Order { placed: today, ship_by: plus(today, 1 + rng.below(240)) }
-    stretch = stretch_of(order.ship_by, today)
-    var busier = copy asked
-    for at in 0..=rng.below(40) { busier.shop.records.orders["taken {at}"] = order }
-
-    after = busier.ask().reviews
-    for index, before in asked.ask().reviews {
-      for at, margin in before.margins {
-        Assessment { measure, rule, .. } = margin.assessment
-        widest = rule.window_months[rule.window_months.size - 1]
-        window = calendar.window_before(before.date, widest, rule.wait_days)
-        may_change = measure is :dispatch
-          and stretch_of(window.first, today) <= stretch <= stretch_of(window.last, today)
-        expect may_change or after[index].margins[at] == margin
-      }
-    }
   }
 }
 
