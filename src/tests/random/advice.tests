@@ -193,26 +193,38 @@ test "a seller who reaches the number and makes no new mistake gets what it prom
 }
 
 // One line of one measure, with what the forecast says about it.
-data Risk { asked: Question, review: Date, prospect: Prospect, stake: Stake, warning: Warning? }
+data LineForecast {
+  asked: Question,
+  review: Date,
+  prospect: Prospect,
+  stake: Stake,
+  warning: Warning?,
+}
 
-fn risks_from(seed: u64) -> List<Risk> {
+fn lines_from(seed: u64) -> List<LineForecast> {
   many(20, risky_question, seed).flat_map(asked => {
     Forecast { date, prospects, .. } = asked.ask().forecast
     prospects.flat_map(prospect => [
-      Risk {
+      LineForecast {
         asked,
         review: date,
         prospect,
         stake: :probation,
         warning: prospect.probation_warning,
       },
-      Risk { asked, review: date, prospect, stake: :badge, warning: prospect.badge_warning },
+      LineForecast {
+        asked,
+        review: date,
+        prospect,
+        stake: :badge,
+        warning: prospect.badge_warning,
+      },
     ])
   })
 }
 
 // Returns dates in the shortest window for this many new orders, or for none once it has closed.
-fn Risk.new_orders(self, edit rng: random.Rng, count: Int) -> List<Date> {
+fn LineForecast.new_orders(self, edit rng: random.Rng, count: Int) -> List<Date> {
   Assessment { measure, rule, .. } = @prospect.assessment
   wait = @asked.shop.policy.maturity_days(measure, rule)
   shortest = calendar.window_before(@review, rule.window_months[0], wait)
@@ -220,31 +232,31 @@ fn Risk.new_orders(self, edit rng: random.Rng, count: Int) -> List<Date> {
   if days.is_empty() { [] } else { List.filled_by(count, _ => days[rng.below(days.size)]) }
 }
 
-fn Risk.held_with(self, new_orders: [Date]) -> Assessment {
+fn LineForecast.held_with(self, new_orders: [Date]) -> Assessment {
   held_if_faultless(@asked, @review, @prospect, new_orders)
 }
 
-fn Risk.is_safe_with(self, new_orders: [Date]) -> Bool {
+fn LineForecast.is_safe_with(self, new_orders: [Date]) -> Bool {
   grade = @held_with(new_orders).grade
   if @stake is :badge { grade is :meets_target } else { grade is not :below_probation }
 }
 
 test "the real review bears out both numbers of a warning, and its score" (seed: u64) {
   var rng = random.new(seed)
-  for risk in risks_from(seed) {
-    warning = risk.warning else continue
-    dates = risk.new_orders(edit rng, warning.count)
-    held = risk.held_with(dates)
+  for line in lines_from(seed) {
+    warning = line.warning else continue
+    dates = line.new_orders(edit rng, warning.count)
+    held = line.held_with(dates)
     expect held.window == warning.window and held.tally == warning.tally
-    expect risk.is_safe_with(dates[1..]) and not risk.is_safe_with(dates)
+    expect line.is_safe_with(dates[1..]) and not line.is_safe_with(dates)
 
     if warning.safe_from is some(from) {
-      expect not risk.is_safe_with(risk.new_orders(edit rng, Int(from) - 1))
+      expect not line.is_safe_with(line.new_orders(edit rng, Int(from) - 1))
       for more in [0, 1 + rng.below(40)] {
-        expect risk.is_safe_with(risk.new_orders(edit rng, Int(from) + more))
+        expect line.is_safe_with(line.new_orders(edit rng, Int(from) + more))
       }
     } else {
-      expect not risk.is_safe_with(risk.new_orders(edit rng, warning.count + rng.below(100)))
+      expect not line.is_safe_with(line.new_orders(edit rng, warning.count + rng.below(100)))
     }
   }
 }
@@ -252,11 +264,11 @@ test "the real review bears out both numbers of a warning, and its score" (seed:
 // The number may be reached on any of its dates, even those that only a wider window has.
 test "a seller who goes past the number is never hurt without a warning" (seed: u64) {
   var rng = random.new(seed)
-  for risk in risks_from(seed) {
-    Prospect { for_badge, to_avoid_probation, open, .. } = risk.prospect
-    need = if risk.stake is :badge { for_badge } else { to_avoid_probation }
-    reached = new_orders_for(edit rng, need, open, risk.asked.today) else continue
-    dates = reached + risk.new_orders(edit rng, rng.below(20))
-    expect risk.is_safe_with(dates) or risk.warning is not none
+  for line in lines_from(seed) {
+    Prospect { for_badge, to_avoid_probation, open, .. } = line.prospect
+    need = if line.stake is :badge { for_badge } else { to_avoid_probation }
+    reached = new_orders_for(edit rng, need, open, line.asked.today) else continue
+    dates = reached + line.new_orders(edit rng, rng.below(20))
+    expect line.is_safe_with(dates) or line.warning is not none
   }
 }
