@@ -165,7 +165,7 @@ test "an order that has dropped out is a new mistake if it's rated low again" {
   expect report_on("2026-08-10", entered).ends_with("Drops out on 2026-12-01\n")
 
   if each(false, true) { entered.rate("mug", 5, "2026-12-05") }
-  (stars, written) = each((1, "1 star"), (2, "2 stars"), (4, "4 stars"))
+  (stars, written) = each((1, "1 star"), (2, "2 stars"), (3, "3 stars"), (4, "4 stars"))
   entered.rate("mug", stars, "2026-12-10")
   expect report_on("2027-01-08", entered)
     .ends_with("Hurting: order mug, {written}, rated 2026-12-10\n    Drops out on 2027-04-01\n")
@@ -194,17 +194,20 @@ test "a mistake that's rated low again matures afresh, and drops out by its new 
     """
 }
 
-test "a low rating isn't listed if it's replaced that day, or is too old for every review" {
-  // The first is replaced on its own day, and the second is a day too old for the first review.
+test "a low rating isn't listed if it's replaced that day" {
   var entered = pottery("2026-12-01", three_months())
   entered.rate("mug", 2, "2026-09-01")
+  expect report_on("2026-09-01", entered).contains("Hurting: order mug")
+
   entered.rate("mug", 5, "2026-09-01")
+  expect not report_on("2026-09-01", entered).contains("mug")
+}
+
+test "a low rating isn't listed if it's too old for every review" {
+  // The first review looks back to September 1.
+  var entered = pottery("2026-12-01", three_months())
   entered.rate("mug", 2, "2026-08-31")
   expect not report_on(each("2026-08-31", "2026-09-01"), entered).contains("mug")
-
-  entered.rate("mug", 3, "2026-12-10")
-  expect report_on("2027-01-08", entered)
-    .ends_with("Hurting: order mug, 3 stars, rated 2026-12-10\n    Drops out on 2027-04-01\n")
 }
 
 test "four stars from August that become one star bring probation in January" {
