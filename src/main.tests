@@ -100,3 +100,14 @@ test "looking past the calendar's end is an error, and nothing is printed" with 
     }
   })
 }
+
+test "an order that's both shipped and canceled is refused, by its id" with scenarios {
+  with_tool(() => {
+    sent = `"shipped": "2026-12-16"`
+    write_file("both.json", potter.replace(sent, sent + `, "canceled": "2026-12-17"`))
+    expect run_command("both.json --today 2027-01-08") == CommandResult {
+      exit_code: 1,
+      stderr: "badge-outlook: records.orders.1018: can't be both shipped and canceled\n",
+    }
+  })
+}

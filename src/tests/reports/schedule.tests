@@ -4,7 +4,7 @@ import ../../outlook { Outlook }
 import ../../pace { ChosenPaces }
 import ../../policy { Policy, Rule }
 import ../../report
-import ../fixtures { day, on_time, shipped, shop_of, target_of }
+import ../fixtures { day, on_time, shipped, shop_of, target_of, unshipped }
 
 const today = day("2027-04-01")
 
@@ -61,6 +61,29 @@ test "after January 30 and February 28, the reviews are on the 30th" {
       2027-05-30: badge
         Dispatch: 2/2 (100.0%) over 1 month, on target, 0 slips to spare
       Badge: 2027-04-30 to 2027-05-30
+
+    """
+}
+
+test "a late parcel can fall between uneven reviews" {
+  dispatch = Rule { badge: target_of("95%"), window_months: [1] }
+  terms = Policy { reviews: [day("2027-01-01"), day("2027-02-03")], dispatch }
+  var entered = shop_of(on_time(1, "2027-01-03"), terms)
+  entered.records.orders["late1"] = shipped("2027-01-02", "2027-01-04")
+  entered.records.orders["next1"] = unshipped("2027-03-10")
+  expect report.render(Outlook.of(entered, day("2027-02-05"), day("2027-03-04"))) == """
+    Standing on 2027-02-05: badge, by the review of 2027-02-03
+
+    Review             Standing  Dispatch
+    2027-01-01         no badge  none
+    2027-02-03         badge     1/1 (100.0%)
+    2027-04-03 so far  no badge  none
+
+    Dispatch at the review of 2027-04-03
+      Counts orders due from 2027-03-03 to 2027-04-02 (1 month)
+      So far: none, too few to judge (target 95%, minimum 1)
+      To meet the target: 1 more on-time order, due from 2027-03-03 to 2027-04-02
+      Still open: order next1, due 2027-03-10
 
     """
 }

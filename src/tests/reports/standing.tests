@@ -1,5 +1,6 @@
 // Reports that show today's standing, and the table of reviews and scores.
-import ../fixtures { late, on_time, report_on, shop_of, unshipped }
+import ../../policy { Policy, Rule }
+import ../fixtures { day, late, on_time, report_on, shipped, shop_of, target_of, unshipped }
 
 test "a shop on probation" {
   entered = shop_of(late(2, "2026-05-10") + on_time(3, "2026-05-10") + [unshipped("2026-06-25")])
@@ -50,4 +51,32 @@ test "a * has its footnote, whether it's only in the forecast or only in the his
 test "a near miss isn't rounded up to the target" {
   orders = on_time(1808, "2026-05-10") + late(201, "2026-05-10")
   expect report_on("2026-05-20", shop_of(orders)).contains("1808/2009 (89.9%), below target")
+}
+
+test "a target that's missed by a hair is missed, and a score on the probation line is safe" {
+  dispatch = Rule {
+    badge: target_of("0.666666666666666667"),
+    probation: target_of("2/3"),
+    window_months: [3],
+  }
+
+  var entered = shop_of(on_time(2, "2026-12-10"), Policy { reviews: [day("2027-01-01")], dispatch })
+  entered.records.orders["late1"] = shipped("2026-12-10", "2026-12-11")
+  expect report_on("2027-01-08", entered) == """
+    Standing on 2027-01-08: no badge, by the review of 2027-01-01
+      Dispatch: below target
+        order late1, due 2026-12-10, sent 2026-12-11
+
+    Review             Standing  Dispatch
+    2027-01-01         no badge  2/3 (66.6%)
+    2027-02-01 so far  no badge  2/3 (66.6%)
+
+    Dispatch at the review of 2027-02-01
+      Counts orders due from 2026-11-01 to 2027-01-31 (3 months)
+      So far: 2/3 (66.6%), below target (target 0.666666666666666667, probation below 2/3)
+      To meet the target: 1 more on-time order, due from 2026-11-01 to 2027-01-31
+      Hurting: order late1, due 2026-12-10, sent 2026-12-11
+        Drops out on 2027-04-01
+
+    """
 }
