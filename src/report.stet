@@ -1,6 +1,7 @@
 // Writes an outlook as text for the seller.
 import printf
 import unicode
+import ./calendar { Window }
 import ./events { Event, Measure, Source }
 import ./lookahead { Lookahead, Margin, Spell }
 import ./outlook { Effect, Mistake, Need, Outlook, Prospect }
@@ -132,6 +133,10 @@ fn score_text(tally: Tally, measure: Measure) -> Text {
   }
 }
 
+fn score_over(tally: Tally, measure: Measure, window: Window) -> Text {
+  "{score_text(tally, measure)} over {length_text(window)}"
+}
+
 fn prospect_lines(prospect: Prospect) -> List<Text> {
   assessment = prospect.assessment
   var lines: List<Text> = [window_line(assessment), score_line(assessment)]
@@ -163,7 +168,7 @@ fn prospect_lines(prospect: Prospect) -> List<Text> {
 fn window_line(assessment: Assessment) -> Text {
   window = assessment.window
   widened = if is_widened(assessment) { "widened to " } else { "" }
-  span = "from {window.first} to {window.last} ({widened}{window.months.with_noun("month")})"
+  span = "from {window.first} to {window.last} ({widened}{length_text(window)})"
   "Counts {what_counts(assessment.measure)} {span}"
 }
 
@@ -185,11 +190,7 @@ fn need_text(need: Need, measure: Measure) -> Text {
   }
 }
 
-fn more_good(count: i128, measure: Measure) -> Text { "{count} more {good_ones(count, measure)}" }
-
-fn good_ones(count: i128, measure: Measure) -> Text {
-  good_one(measure) + if count == 1 { "" } else { "s" }
-}
+fn more_good(count: i128, measure: Measure) -> Text { counted(count, "more {good_one(measure)}") }
 
 fn warning_text(warning: Warning, stake: Stake, measure: Measure) -> Text {
   (grade, verb) = match stake {
@@ -197,9 +198,9 @@ fn warning_text(warning: Warning, stake: Stake, measure: Measure) -> Text {
     :badge => (Grade.below_target, "meet")
   }
 
-  var cause = "{warning.count} new {good_ones(warning.count, measure)}"
+  var cause = counted(warning.count, "new {good_one(measure)}")
   if warning.open > 0 { cause.add(", besides {warning.open} still open,") }
-  score = "{score_text(warning.tally, measure)} over {warning.window.months.with_noun("month")}"
+  score = score_over(warning.tally, measure, warning.window)
   way_out = match warning.safe_from {
     some(count) => "{count} or more would {verb} it"
     none => "no larger number would avoid it"
@@ -236,8 +237,7 @@ fn pace_text(pace: Pace) -> Text {
 
 fn margin_text(margin: Margin) -> Text {
   Assessment { measure, window, tally, grade, .. } = margin.assessment
-  score = "{score_text(tally, measure)} over {window.months.with_noun("month")}"
-  var text = "{title(measure)}: {score}, {grade_text(grade)}"
+  var text = "{title(measure)}: {score_over(tally, measure, window)}, {grade_text(grade)}"
   if margin.spare is some(spare) { text.add(", {counted(spare, spare_noun(measure))} to spare") }
   text
 }
@@ -253,11 +253,6 @@ fn spells_text(spells: [Spell]) -> Text {
     .join(", ")
 }
 
-// Unlike `with_noun`, this puts no commas in a large count.
-fn counted(count: Int, noun: Str) -> Text {
-  "{count} {noun}" + if count == 1 { "" } else { "s" }
-}
-
 fn event_text(event: Event, unsent: Str = "not sent") -> Text {
   detail = match event.outcome {
     :open(due) => "due {due}"
@@ -265,7 +260,7 @@ fn event_text(event: Event, unsent: Str = "not sent") -> Text {
     :late(due, some(:sent(day))) => "due {due}, sent {day}"
     :late(due, some(:canceled(day))) => "due {due}, canceled {day}"
     :late(due, none) => "due {due}, {unsent}"
-    :rated(stars) => "{stars.with_noun("star")}, rated {event.date}"
+    :rated(stars) => "{counted(stars, "star")}, rated {event.date}"
   }
 
   "{source_text(event.source)}, {detail}"
@@ -277,4 +272,15 @@ fn source_text(source: Source) -> Text {
     :order(id) => "order {id}"
     :inquiry(id) => "inquiry {id}"
   })
+}
+
+// This is the only number in the report that has commas.
+fn length_text(window: Window) -> Text {
+  "{window.months.with_commas()} month{plural_ending(window.months)}"
+}
+
+fn counted(count: i128, noun: Str) -> Text { "{count} {noun}{plural_ending(count)}" }
+
+fn plural_ending(count: i128) -> Str {
+  if count == 1 { "" } else { "s" }
 }
