@@ -26,10 +26,10 @@ pub type Stake = probation | badge
 
 // Numbers of new orders that share a window, and are all safe or all unsafe. `end` is the first
 // number after them, and is none if they go on for ever.
-data Stretch { candidate: Candidate, is_safe: Bool, end: i128? }
+data Band { candidate: Candidate, is_safe: Bool, end: i128? }
 
 // Returns none unless a safe number is followed by a larger one that isn't safe. A policy's numbers
-// may be huge, so this goes a stretch at a time, and a window has at most three.
+// may be huge, so this goes a band at a time, and a window has at most three.
 pub fn warning_for(evidence: Evidence, stake: Stake) -> Warning? {
   spec risk = risk_of(evidence, stake)
   claim if is_nested(risk) { risk.is_warned(result) }
@@ -53,23 +53,20 @@ pub fn warning_for(evidence: Evidence, stake: Stake) -> Warning? {
         and every more in from..new { risk.is_safe(more) }
     }
 
-    stretch = stretch_from(evidence, stake, new)
-    if stretch.is_safe {
+    band = band_from(evidence, stake, new)
+    if band.is_safe {
       was_safe = true
     } else if was_safe {
       proof if found is none { dip_is_at_a_threshold(risk, evidence.chosen_with(new), new) }
-      first = found else warning_at(stretch.candidate, Size(new), evidence.measure.best)
-      found = Warning { ..first, safe_from: stretch.end }
+      first = found else warning_at(band.candidate, Size(new), evidence.measure.best)
+      found = Warning { ..first, safe_from: band.end }
     }
 
-    proof if stretch.end is none
-        and not stretch.is_safe
-        and found is some(warning)
-        and is_nested(risk) {
+    proof if band.end is none and not band.is_safe and found is some(warning) and is_nested(risk) {
       stays_unsafe(risk, warning.count)
     }
 
-    new = stretch.end else return found
+    new = band.end else return found
   }
 }
 
@@ -82,8 +79,8 @@ fn warning_at(candidate: Candidate, count: Size, best: Points) -> Warning {
   Warning { count, window, open, tally: improved, safe_from: none }
 }
 
-// Returns the stretch that begins with `new` new orders.
-fn stretch_from(evidence: Evidence, stake: Stake, new: i128) -> Stretch {
+// Returns the band that begins with `new` new orders.
+fn band_from(evidence: Evidence, stake: Stake, new: i128) -> Band {
   require new >= 0
 
   spec risk = risk_of(evidence, stake)
@@ -100,7 +97,7 @@ fn stretch_from(evidence: Evidence, stake: Stake, new: i128) -> Stretch {
   at = evidence.chosen_with(new)
   candidate = candidates[at]
   line = match stake {
-    :probation => rule.probation else return Stretch { candidate, is_safe: true, end: none }
+    :probation => rule.probation else return Band { candidate, is_safe: true, end: none }
     :badge => rule.badge
   }
 
@@ -125,7 +122,7 @@ fn stretch_from(evidence: Evidence, stake: Stake, new: i128) -> Stretch {
     chosen_decides(risk, at, more)
   }
 
-  Stretch { candidate, is_safe, end }
+  Band { candidate, is_safe, end }
 }
 
 // Returns how many new orders lift this window's score to the line. It's negative if fewer than the
