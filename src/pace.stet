@@ -6,8 +6,14 @@ import ./records { Message, Order, Records }
 import ./shop { Shop }
 import ./suppositions { first_new_dates, is_among_first, is_due_in, new_dates }
 
+// A pace that's taken from the records is measured over this range of days.
 const fewest_days = 30
 const most_days = 90
+
+// A pace that the seller sets is for this many days.
+const chosen_days = 30
+
+// An order in hand takes the place of a new one in the same stretch of this many days.
 const stretch_days = 30
 
 pub type PaceDays = Int where fewest_days <= it <= most_days
@@ -55,7 +61,9 @@ pub fn pace_of(shop: Shop, measure: Measure, chosen: ChosenPaces, today: Date) -
     }
   }
 
-  if chosen.get(measure) is some(count) { return Pace { measure, count, days: 30, in_hand } }
+  if chosen.get(measure) is some(count) {
+    return Pace { measure, count, days: chosen_days, in_hand }
+  }
 
   days = days_in_business(shop.records, today)
   count = known.count(event => 0 <= time.days_between(event.date, today) < days)
@@ -109,15 +117,17 @@ pub fn Pace.new_in(self, window: Window, today: Date) -> i128 {
 
   too_old = max(@come_within(time.days_between(today, window.first) - 1), 0)
   mature = @come_within(time.days_between(today, window.last))
-  replaced = @in_hand.entry_list().sum(due => @replaced_by(due, too_old, mature))
+  replaced = @in_hand.entry_list().sum(
+    (MapEntry { key: stretch, value: orders }) => @replaced_by(stretch, orders, too_old, mature)
+  )
   max(mature - too_old, 0) - replaced
 }
 
 // Returns how many of the new events after the `after`-th, and through the `through`-th, give way
-// to one stretch's orders in hand.
-fn Pace.replaced_by(self, due: MapEntry<Stretch, Size>, after: i128, through: i128) -> i128 {
-  earlier = @come_within((due.key - 1) * stretch_days)
-  last_replaced = min(earlier + due.value, @come_within(due.key * stretch_days))
+// to the orders that are in hand for one stretch.
+fn Pace.replaced_by(self, stretch: Stretch, orders: Size, after: i128, through: i128) -> i128 {
+  earlier = @come_within((stretch - 1) * stretch_days)
+  last_replaced = min(earlier + orders, @come_within(stretch * stretch_days))
   from = max(earlier, after)
   to = min(last_replaced, through)
   if from < to { to - from } else { 0 }
@@ -141,7 +151,7 @@ spec fn all_replaced(
   after: i128,
   through: i128,
 ) -> Int {
-  in_hand.sum(due => pace.replaced_by(due, after, through))
+  in_hand.sum(due => pace.replaced_by(due.key, due.value, after, through))
 }
 
 proof fn new_dates_add_up(pace: Pace, window: Window, today: Date, until: Date, last: Int) {
@@ -200,22 +210,23 @@ proof fn one_more_is_replaced(
 
   if in_hand.last() is some(due) {
     one_more_is_replaced(pace, in_hand[..in_hand.size - 1], after, k)
-    first_ones_are_replaced(pace, due, after, k)
+    first_ones_are_replaced(pace, due.key, due.value, after, k)
   }
 }
 
-proof fn first_ones_are_replaced(pace: Pace, due: MapEntry<Stretch, Size>, after: i128, k: i128) {
+proof fn first_ones_are_replaced(pace: Pace, stretch: Stretch, orders: Size, after: i128, k: i128) {
   require 0 <= after < k
 
-  claim pace.replaced_by(due, after, k) - pace.replaced_by(due, after, k - 1)
-    == Int(is_among_first(pace, due.key, due.value, k))
+  claim pace.replaced_by(stretch, orders, after, k)
+      - pace.replaced_by(stretch, orders, after, k - 1)
+    == Int(is_among_first(pace, stretch, orders, k))
 
   if pace.count > 0 {
-    comes_within(pace, k, (due.key - 1) * stretch_days)
-    comes_within(pace, k, due.key * stretch_days)
-    if k > due.value {
-      comes_within(pace, k - due.value, (due.key - 1) * stretch_days)
-      comes_within(pace, k - due.value, due.key * stretch_days)
+    comes_within(pace, k, (stretch - 1) * stretch_days)
+    comes_within(pace, k, stretch * stretch_days)
+    if k > orders {
+      comes_within(pace, k - orders, (stretch - 1) * stretch_days)
+      comes_within(pace, k - orders, stretch * stretch_days)
     }
   }
 }
