@@ -1,10 +1,11 @@
 // That looking ahead comes true. The shop here has its later records as well, which looking ahead
 // ignores and the real review counts.
-part come_true_proofs
+part lemmas/come_true
 
 import time { Date }
 import ./calendar { Months }
 import ./events { Source }
+import ./harms
 import ./lookahead { Lookahead, Projection, ReviewCount }
 import ./outlook { Outlook }
 import ./pace { ChosenPaces, Pace }
@@ -14,7 +15,6 @@ import ./rules { Case }
 import ./shop { Shop }
 import ./suppositions { new_dates, supposed_score }
 import ./verdicts { Verdict }
-import ./harms
 
 // If just the supposed events come, and all goes well, each real review finds the window, the score
 // and the standing that I was shown. `then` is any day on which I look at my history.

@@ -1,4 +1,6 @@
 // What the coming reviews will find, if events keep coming at the seller's pace and all go well.
+part lemmas/lookahead
+
 import time { Date }
 import ./calendar { Months, OffCalendar, Window }
 import ./events { Measure }
@@ -130,11 +132,4 @@ fn badge_spells(reviews: [Projection]) -> List<Spell> {
     .chunks_by(coming => coming.standing)
     .filter(run => run[0].standing is :badge)
     .map(run => Spell { first: run[0].date, last: run[run.size - 1].date })
-}
-
-proof fn window_is_supposed(case: Case, pace: Pace, months: Months, window: Window) {
-  require case.has_window(months, window)
-
-  claim suppositions.new_dates(pace, case.as_of, case.review).count(day => case.covers(months, day))
-    == pace.new_in(window, case.as_of)
 }

@@ -1,4 +1,5 @@
 // Targets and scores, which are compared as exact fractions.
+part lemmas/target
 
 // What one event earns: 0 or 1 for being on time, or its stars.
 pub type Points = Int where 0 <= it <= 5
@@ -91,13 +92,6 @@ fn read_decimal(text: Str) -> (Int, Int)? {
   places = rest else ""
   proof digits_join(whole, places)
   (try "{whole}{places}".parse_digits(10), try Int(10).checked_pow(places.size))
-}
-
-proof fn digits_join(whole: [u8], places: [u8]) {
-  claim value_of_digits(whole + places, 10)
-    == value_of_digits(whole, 10) * Int(10).power(places.size) + value_of_digits(places, 10)
-
-  if places.size > 0 { digits_join(whole, places[..places.size - 1]) }
 }
 
 // Whether points / count is at least the target.

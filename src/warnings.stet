@@ -3,7 +3,7 @@
 // New orders can shorten the window, which drops older good ones, or bring a poor score up to the
 // minimum for being judged. Every open event is taken to end well, and the new ones to be dated in
 // the shortest window, so that all of the windows count them.
-part warning_proofs
+part lemmas/warnings
 
 import ./calendar { Months, Window }
 import ./recovery
