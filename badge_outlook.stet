@@ -4,10 +4,12 @@ pub module
 import ./src/calendar
 import ./src/events
 import ./src/lookahead
+import ./src/mistakes
 import ./src/outlook
 import ./src/pace
 import ./src/policy
 import ./src/records
+import ./src/recovery
 import ./src/review
 import ./src/shop
 import ./src/target
@@ -39,11 +41,11 @@ pub type Outcome = events.Outcome
 pub type Ending = events.Ending
 pub type Forecast = outlook.Forecast
 pub type Prospect = outlook.Prospect
-pub type Need = outlook.Need
+pub type Need = recovery.Need
 pub type Warning = warnings.Warning
-pub type Mistake = outlook.Mistake
-pub type Effect = outlook.Effect
-pub type DropOut = outlook.DropOut
+pub type Mistake = mistakes.Mistake
+pub type Effect = mistakes.Effect
+pub type DropOut = mistakes.DropOut
 
 // What `Lookahead.of` takes and returns.
 pub type ChosenPaces = pace.ChosenPaces

@@ -123,6 +123,8 @@ pub fn of_measure(records: Records, measure: Measure, reply_days: u32, as_of: Da
   events
 }
 
+pub fn oldest_first(listed: [Event]) -> List<Event> { listed.sorted_by(event => event.date) }
+
 // Whether every date that was agreed has gone by, and the parcel hadn't left by any of them.
 pub spec fn missed_every_date(order: Order, as_of: Date) -> Bool {
   missed(order, order.ship_by, as_of)

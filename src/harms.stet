@@ -3,9 +3,10 @@
 import time { Date }
 import ./calendar { Months, Schedule, Window }
 import ./events { Event, Measure, Source, missed_every_date }
-import ./outlook { Mistake, Need, Outlook, Prospect }
+import ./mistakes { Mistake }
+import ./outlook { Outlook, Prospect }
 import ./records { Message, Order, Rating, Records }
-import ./recovery { Goal }
+import ./recovery { Goal, Need }
 import ./review { Assessment }
 import ./rules { Case, Score }
 import ./shop { Shop }

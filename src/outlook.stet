@@ -1,13 +1,13 @@
 // The library's main call: where a shop stands, and what it can expect at a coming review.
 import time { Date }
-import ./calendar { Months, OffCalendar, Schedule, Window }
-import ./events { Event, Measure }
-import ./recovery { Goal }
+import ./calendar { OffCalendar, Schedule }
+import ./events { Event, oldest_first }
+import ./mistakes { Mistake, list_mistakes, listed_since }
+import ./recovery { Goal, Need, need_for }
 import ./review { Assessment, Evidence, Review, Standing }
 import ./rules { Case }
 import ./shop { Shop }
-import ./target
-import ./warnings { Stake, Warning, warning_for }
+import ./warnings { Warning, warning_on }
 
 // `history` has every review that has been held, so its last one gives today's standing.
 pub data Outlook { today: Date, history: List<Review>, forecast: Forecast }
@@ -25,22 +25,6 @@ pub data Prospect {
   mistakes: List<Mistake>,
   open: List<Event>,
 }
-
-// Each count is the smallest that would meet the target. Open events are the first of them.
-pub type Need =
-  | good_orders(count: i128, first: Date, last: Date)  // Their events need dates in this range.
-  | too_late(count: i128)                              // That many can no longer mature in time.
-  | out_of_reach                                       // No number would do.
-
-// There's a drop-out for each of the rule's windows: first the one that the forecast uses, and then
-// the others from the shortest. After the widest one's, it's gone for good.
-pub data Mistake { event: Event, effect: Effect, drop_outs: List<DropOut> } where drop_outs.size > 0
-
-// What the forecast review makes of a mistake.
-pub type Effect = too_old | counted | not_mature
-
-// The first coming review at which a mistake is too old for a window of this length.
-pub data DropOut { months: Months, review: Date }
 
 // Forecasts the next review, or if `not_before` is given, the first coming one on or after that
 // day.
@@ -196,11 +180,11 @@ fn prospect_for(shop: Shop, evidence: Evidence, history: [Review], today: Date) 
   rule = evidence.rule
   var for_badge: Need? = none, to_avoid_probation: Need? = none
   if assessment.grade is not :meets_target {
-    for_badge = need(evidence, Goal { line: rule.badge, minimum: rule.minimum }, today)
+    for_badge = need_for(evidence, Goal { line: rule.badge, minimum: rule.minimum }, today)
   }
 
   if assessment.grade is :below_probation and rule.probation is some(line) {
-    to_avoid_probation = need(evidence, Goal { line, minimum: 0 }, today)
+    to_avoid_probation = need_for(evidence, Goal { line, minimum: 0 }, today)
   }
 
   since = listed_since(shop, evidence, history, today)
@@ -208,129 +192,9 @@ fn prospect_for(shop: Shop, evidence: Evidence, history: [Review], today: Date) 
     assessment,
     for_badge,
     to_avoid_probation,
-    probation_warning: warning(evidence, :probation, today),
-    badge_warning: warning(evidence, :badge, today),
+    probation_warning: warning_on(evidence, :probation, today),
+    badge_warning: warning_on(evidence, :badge, today),
     mistakes: list_mistakes(shop, evidence, assessment.window, since, today),
     open: oldest_first(evidence.events.filter(event => event.outcome is :open(_))),
   }
-}
-
-// Returns the oldest day that was behind today's standing, or that a coming review could count.
-fn listed_since(shop: Shop, evidence: Evidence, history: [Review], today: Date) -> Date {
-  claim every date: Date {
-    every day: Date {
-      if succeeds and evidence.case(shop, date, today).may_yet_count(day) { result <= day }
-    }
-  }
-
-  Evidence { measure, rule, .. } = evidence
-  next = calendar.review_after(shop.policy.reviews, today)
-  widest = rule.window_months[rule.window_months.size - 1]
-  first = calendar.window_before(next, widest, shop.policy.maturity_days(measure, rule)).first
-  if latest_window(history, measure) is some(latest) and latest.first < first {
-    latest.first
-  } else {
-    first
-  }
-}
-
-fn latest_window(history: [Review], measure: Measure) -> Window? {
-  latest = try history.last()
-  latest.assessments.first_where(assessment => assessment.measure == measure)?.window
-}
-
-fn need(evidence: Evidence, goal: Goal, today: Date) -> Need {
-  require not goal.line.is_above(evidence.measure.best)
-
-  claim every case: Case {
-    if evidence.is_for(case) and case.as_of == today { case.is_needed(goal, result) }
-  }
-
-  prove every case: Case {
-    if evidence.is_for(case) { windows_are_real(evidence, case) }
-  } by {
-    real_windows(evidence, case)
-  }
-
-  // Once the windows have closed, only messages that came in time and are still open can help.
-  Evidence { candidates, rule, measure, .. } = evidence
-  can_add = evidence.can_add(today)
-  if recovery.good_needed(candidates, rule.widen_below, goal, measure.best, can_add) is some(plan) {
-    return :good_orders(plan.count, plan.window.first, plan.window.last)
-  }
-
-  missed = recovery.good_needed(candidates, rule.widen_below, goal, measure.best, true)
-    else return :out_of_reach
-  :too_late(missed.count)
-}
-
-fn warning(evidence: Evidence, stake: Stake, today: Date) -> Warning? {
-  claim every case: Case {
-    if evidence.is_for(case) and case.as_of == today { case.is_warned(stake, result) }
-  }
-
-  prove every case: Case {
-    if evidence.is_for(case) { warnings.is_nested(case.risk(stake)) }
-  } by {
-    warnings.windows_are_nested(case, stake)
-  }
-
-  if evidence.can_add(today) { warning_for(evidence, stake) } else { none }
-}
-
-fn list_mistakes(
-  shop: Shop,
-  evidence: Evidence,
-  window: Window,
-  since: Date,
-  today: Date,
-) -> List<Mistake> {
-  claim every date: Date {
-    case = evidence.case(shop, date, today)
-    if succeeds and evidence.is_for(case) {
-      every mistake in result { case.is_explained(window, mistake) }
-    }
-  }
-
-  claim if succeeds {
-    every verdict in events.verdicts_of(evidence.events) {
-      if since <= verdict.date and not target.reaches(verdict.points, 1, evidence.rule.badge) {
-        any mistake in result { events.verdict_of(mistake.event) == verdict }
-      }
-    }
-  }
-
-  recent =
-    evidence.events.filter(event => since <= event.date and review.hurts(event, evidence.rule))
-  maturity_days = shop.policy.maturity_days(evidence.measure, evidence.rule)
-  widths = [window.months] + evidence.rule.window_months.filter(months => months != window.months)
-  oldest_first(recent).map(event => {
-    drop_outs = widths.map(months => DropOut {
-      months,
-      review: calendar.drop_out(shop.policy.reviews, today, event.date, months, maturity_days),
-    })
-
-    Mistake { event, effect: effect_in(window, event), drop_outs }
-  })
-}
-
-fn effect_in(window: Window, event: Event) -> Effect {
-  if event.date < window.first { return :too_old }
-  if event.date <= window.last { :counted } else { :not_mature }
-}
-
-fn oldest_first(listed: [Event]) -> List<Event> { listed.sorted_by(event => event.date) }
-
-// Whether what `need` reads from the windows is what the case says of them.
-spec fn windows_are_real(evidence: Evidence, case: Case) -> Bool {
-  every at, candidate in evidence.candidates {
-    case.spans(at, candidate.window.first, candidate.window.last)
-      and case.is_closed() == (candidate.window.last < case.as_of)
-  }
-}
-
-proof fn real_windows(evidence: Evidence, case: Case) {
-  require evidence.is_for(case)
-
-  claim windows_are_real(evidence, case)
 }

@@ -1,3 +1,4 @@
+import ./mistakes { DropOut }
 import ./policy { Policy, Rule }
 import ./records { Message }
 import ./tests/fixtures { day, late, on_time, policy_of, rated, shop_of, unshipped, usual_rule }

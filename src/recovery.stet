@@ -4,19 +4,54 @@
 // older orders, both good and bad. So each window is tried, and the smallest answer wins.
 //
 // A window's open events are the first of its good ones. They're part of its volume already.
+part lemmas/recovery
+
+import time { Date }
 import ./calendar { Window }
-import ./review { Candidate, scores_of }
-import ./rules { would_meet }
+import ./review { Candidate, Evidence, scores_of }
+import ./rules { Case, would_meet }
 import ./target { Points, Tally, Target }
 
 // A line to reach, with at least `minimum` events judged.
 pub data Goal { line: Target, minimum: Size }
 
+// Each count is the smallest that would meet the target. Open events are the first of them.
+pub type Need =
+  | good_orders(count: i128, first: Date, last: Date)  // Their events need dates in this range.
+  | too_late(count: i128)                              // That many can no longer mature in time.
+  | out_of_reach                                       // No number would do.
+
 // A number of good events, and the window that the review would use with them.
-pub data Plan { count: i128, window: Window }
+data Plan { count: i128, window: Window }
+
+// Returns what it would take to reach the goal at the review that the evidence is for.
+pub fn need_for(evidence: Evidence, goal: Goal, today: Date) -> Need {
+  require not goal.line.is_above(evidence.measure.best)
+
+  claim every case: Case {
+    if evidence.is_for(case) and case.as_of == today { case.is_needed(goal, result) }
+  }
+
+  prove every case: Case {
+    if evidence.is_for(case) { windows_are_real(evidence, case) }
+  } by {
+    real_windows(evidence, case)
+  }
+
+  // Once the windows have closed, only messages that came in time and are still open can help.
+  Evidence { candidates, rule, measure, .. } = evidence
+  can_add = evidence.can_add(today)
+  if good_needed(candidates, rule.widen_below, goal, measure.best, can_add) is some(plan) {
+    return :good_orders(plan.count, plan.window.first, plan.window.last)
+  }
+
+  missed =
+    good_needed(candidates, rule.widen_below, goal, measure.best, true) else return :out_of_reach
+  :too_late(missed.count)
+}
 
 // Returns none if no number would do. Without `can_add`, only the open events can help.
-pub fn good_needed(
+fn good_needed(
   candidates: [Candidate],
   widen_below: Size,
   goal: Goal,

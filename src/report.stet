@@ -4,8 +4,10 @@ import unicode
 import ./calendar { Window }
 import ./events { Event, Measure, Source }
 import ./lookahead { Lookahead, Margin, Spell }
-import ./outlook { Effect, Mistake, Need, Outlook, Prospect }
+import ./mistakes { Effect, Mistake }
+import ./outlook { Outlook, Prospect }
 import ./pace { Pace }
+import ./recovery { Need }
 import ./review { Assessment, Grade, Standing }
 import ./target { Tally }
 import ./warnings { Stake, Warning }

@@ -3,9 +3,10 @@
 import time { Date }
 import ./calendar { Months, Window }
 import ./events { Measure }
-import ./outlook { Mistake, Need, Prospect }
+import ./mistakes { Mistake }
+import ./outlook { Prospect }
 import ./policy { Policy, Rule }
-import ./recovery { Goal }
+import ./recovery { Goal, Need }
 import ./review { Assessment, Grade, Standing }
 import ./shop { Shop }
 import ./target

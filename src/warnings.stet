@@ -5,6 +5,7 @@
 // the shortest window, so that all of the windows count them.
 part lemmas/warnings
 
+import time { Date }
 import ./calendar { Months, Window }
 import ./recovery
 import ./review { Candidate, Evidence, score_in, scores_of }
@@ -28,9 +29,24 @@ pub type Stake = probation | badge
 // number after them, and is none if they go on for ever.
 data Band { candidate: Candidate, is_safe: Bool, end: i128? }
 
+// Returns none once the windows have closed, since no new order can count then.
+pub fn warning_on(evidence: Evidence, stake: Stake, today: Date) -> Warning? {
+  claim every case: Case {
+    if evidence.is_for(case) and case.as_of == today { case.is_warned(stake, result) }
+  }
+
+  prove every case: Case {
+    if evidence.is_for(case) { is_nested(case.risk(stake)) }
+  } by {
+    windows_are_nested(case, stake)
+  }
+
+  if evidence.can_add(today) { warning_for(evidence, stake) } else { none }
+}
+
 // Returns none unless a safe number is followed by a larger one that isn't safe. A policy's numbers
 // may be huge, so this goes a band at a time, and a window has at most three.
-pub fn warning_for(evidence: Evidence, stake: Stake) -> Warning? {
+fn warning_for(evidence: Evidence, stake: Stake) -> Warning? {
   spec risk = risk_of(evidence, stake)
   claim if is_nested(risk) { risk.is_warned(result) }
   claim if result is some(warning) { is_found(evidence, risk, warning) }
@@ -145,12 +161,12 @@ fn new_needed(candidate: Candidate, line: Target, best: Points) -> i128? {
 
 fn sooner(end: i128?, other: i128) -> i128 { min(end else other, other) }
 
-pub spec fn risk_of(evidence: Evidence, stake: Stake) -> Risk {
+spec fn risk_of(evidence: Evidence, stake: Stake) -> Risk {
   Evidence { candidates, rule, measure, .. } = evidence
   Risk { scores: scores_of(candidates), rule, best: measure.best, stake }
 }
 
-pub spec fn is_found(evidence: Evidence, risk: Risk, warning: Warning) -> Bool {
+spec fn is_found(evidence: Evidence, risk: Risk, warning: Warning) -> Bool {
   any at, candidate in evidence.candidates {
     warning.window == candidate.window and risk.is_found_in(at, warning)
   }
@@ -163,7 +179,7 @@ spec fn lost_in(risk: Risk, at: Int) -> Int {
 }
 
 // Whether each window has at least the mistakes of the shortest.
-pub spec fn is_nested(risk: Risk) -> Bool {
+spec fn is_nested(risk: Risk) -> Bool {
   every at in 0..risk.scores.size { lost_in(risk, 0) <= lost_in(risk, at) }
 }
 

@@ -40,7 +40,7 @@ proof fn hopeless_is_safe_until_judged(risk: Risk, at: Int, new: Int) {
     == (risk.stake is :probation and risk.scores[at].volume() + new < risk.rule.minimum)
 }
 
-pub proof fn windows_are_nested(case: Case, stake: Stake) {
+proof fn windows_are_nested(case: Case, stake: Stake) {
   claim is_nested(case.risk(stake))
 
   spec widths = case.rule.window_months

@@ -3,8 +3,8 @@ import random
 import time { Date }
 import ../../calendar
 import ../../events { Event, Measure }
-import ../../outlook { Forecast, Need, Outlook, Prospect }
-import ../../recovery { Goal }
+import ../../outlook { Forecast, Outlook, Prospect }
+import ../../recovery { Goal, Need }
 import ../../review { Assessment, Grade }
 import ../../shop { Shop }
 import ../../target { Tally }
