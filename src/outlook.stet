@@ -5,7 +5,7 @@ import ./events { Event, oldest_first }
 import ./mistakes { Mistake, list_mistakes, listed_since }
 import ./recovery { Goal, Need, need_for }
 import ./review { Assessment, Evidence, Review, Standing }
-import ./rules { Case }
+import ./rules
 import ./shop { Shop }
 import ./warnings { Warning, warning_on }
 
@@ -48,40 +48,7 @@ pub fn Outlook.of(shop: Shop, today: Date, not_before: Date? = none) -> Outlook 
     is_asked_for(schedule, today, not_before, result.forecast.date)
   }
 
-  claim if succeeds {
-    Forecast { date, standing, prospects } = result.forecast
-    rules.is_reviewed(shop, date, today, prospects.map(prospect => prospect.assessment), standing)
-  }
-
-  // Each number of good orders is the smallest that would do, in that review's real windows.
-  claim if succeeds {
-    every prospect in result.forecast.prospects {
-      rules.case_of(shop, prospect.assessment, result.forecast.date, today).is_advised(prospect)
-    }
-  }
-
-  // There's a warning just where a safe number of new good orders is followed by an unsafe one.
-  claim if succeeds {
-    every prospect in result.forecast.prospects {
-      rules.case_of(shop, prospect.assessment, result.forecast.date, today).has_warnings(prospect)
-    }
-  }
-
-  // Each mistake that's listed is a real one, and drops out when it's said to.
-  claim if succeeds {
-    every prospect in result.forecast.prospects {
-      case = rules.case_of(shop, prospect.assessment, result.forecast.date, today)
-      every mistake in prospect.mistakes { case.is_explained(prospect.assessment.window, mistake) }
-    }
-  }
-
-  // No mistake is left out while a coming review could count it.
-  claim if succeeds {
-    every prospect in result.forecast.prospects {
-      rules.case_of(shop, prospect.assessment, result.forecast.date, today)
-        .lists_all(prospect.mistakes)
-    }
-  }
+  claim if succeeds { rules.is_forecast(shop, today, result.forecast) }
 
   history = review.replay(shop, today)
   date = coming_review(shop.policy.reviews, today, not_before)
@@ -113,39 +80,7 @@ fn coming_review(schedule: Schedule, today: Date, not_before: Date?) -> Date {
 
 fn forecast_for(shop: Shop, date: Date, history: [Review], today: Date) -> Forecast {
   claim if succeeds {
-    result.date == date
-      and rules.is_reviewed(
-        shop,
-        date,
-        today,
-        result.prospects.map(prospect => prospect.assessment),
-        result.standing,
-      )
-  }
-
-  claim if succeeds {
-    every prospect in result.prospects {
-      rules.case_of(shop, prospect.assessment, date, today).is_advised(prospect)
-    }
-  }
-
-  claim if succeeds {
-    every prospect in result.prospects {
-      rules.case_of(shop, prospect.assessment, date, today).has_warnings(prospect)
-    }
-  }
-
-  claim if succeeds {
-    every prospect in result.prospects {
-      case = rules.case_of(shop, prospect.assessment, date, today)
-      every mistake in prospect.mistakes { case.is_explained(prospect.assessment.window, mistake) }
-    }
-  }
-
-  claim if succeeds {
-    every prospect in result.prospects {
-      rules.case_of(shop, prospect.assessment, date, today).lists_all(prospect.mistakes)
-    }
+    result.date == date and rules.is_forecast(shop, today, result)
   }
 
   gathered = review.gather(shop, date, today)
@@ -156,24 +91,9 @@ fn forecast_for(shop: Shop, date: Date, history: [Review], today: Date) -> Forec
 
 fn prospect_for(shop: Shop, evidence: Evidence, history: [Review], today: Date) -> Prospect {
   claim if succeeds { result.assessment == review.assess(evidence) }
-  claim every case: Case {
-    if succeeds and evidence.is_for(case) and case.as_of == today { case.is_advised(result) }
-  }
-
-  claim every case: Case {
-    if succeeds and evidence.is_for(case) and case.as_of == today { case.has_warnings(result) }
-  }
-
   claim every date: Date {
     case = evidence.case(shop, date, today)
-    if succeeds and evidence.is_for(case) {
-      every mistake in result.mistakes { case.is_explained(result.assessment.window, mistake) }
-    }
-  }
-
-  claim every date: Date {
-    case = evidence.case(shop, date, today)
-    if succeeds and evidence.is_for(case) { case.lists_all(result.mistakes) }
+    if succeeds and evidence.is_for(case) { case.is_prospect(result) }
   }
 
   assessment = review.assess(evidence)

@@ -4,7 +4,7 @@ import time { Date }
 import ./calendar { Months, Window }
 import ./events { Measure }
 import ./mistakes { Mistake }
-import ./outlook { Prospect }
+import ./outlook { Forecast, Prospect }
 import ./policy { Policy, Rule }
 import ./recovery { Goal, Need }
 import ./review { Assessment, Grade, Standing }
@@ -307,7 +307,8 @@ pub spec fn Case.has_warnings(self, prospect: Prospect) -> Bool {
 }
 
 // Whether this really is a mistake, and has the right effect and a right date for each window,
-// starting with the forecast's.
+// starting with the forecast's. It's opaque because the proof of a forecast only has to pass this
+// on, and is unsteady if the prover looks inside for every mistake.
 pub spec fn Case.is_explained(self, window: Window, mistake: Mistake) -> Bool {
   opaque
 
@@ -348,4 +349,25 @@ pub spec fn Case.lists_all(self, mistakes: [Mistake]) -> Bool {
       any mistake in mistakes { events.verdict_of(mistake.event) == verdict }
     }
   }
+}
+
+// Whether all that a forecast tells the seller about this measure is right.
+pub spec fn Case.is_prospect(self, prospect: Prospect) -> Bool {
+  // Each number of good orders is the smallest that would do, in that review's real windows.
+  @is_advised(prospect)
+    // There's a warning just where a safe number of new good orders is followed by an unsafe one.
+    and @has_warnings(prospect)
+    // Each mistake that's listed is a real one, and drops out when it's said to.
+    and (every mistake in prospect.mistakes { @is_explained(prospect.assessment.window, mistake) })
+    // No mistake is left out while a coming review could count it.
+    and @lists_all(prospect.mistakes)
+}
+
+// Whether this is its review as the records stand today, with a right prospect for each measure.
+pub spec fn is_forecast(entered: Shop, today: Date, forecast: Forecast) -> Bool {
+  Forecast { date, standing, prospects } = forecast
+  is_reviewed(entered, date, today, prospects.map(prospect => prospect.assessment), standing)
+    and every prospect in prospects {
+      case_of(entered, prospect.assessment, date, today).is_prospect(prospect)
+    }
 }
