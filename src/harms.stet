@@ -6,10 +6,10 @@ import time { Date }
 import ./calendar { Months, Schedule, Window }
 import ./events { Event, Measure, Source, missed_every_date }
 import ./mistakes { Mistake }
-import ./outlook { Outlook, Prospect }
+import ./outlook { Forecast, Outlook, Prospect }
 import ./records { Message, Order, Rating, Records }
 import ./recovery { Goal, Need }
-import ./review { Assessment }
+import ./review { Assessment, Review }
 import ./rules { Case, Score }
 import ./shop { Shop }
 import ./target { Target }
@@ -26,11 +26,7 @@ pub proof fn every_review_is_fair(entered: Shop, today: Date, not_before: Date?)
     }
   } by {
     if Outlook.of(entered, today, not_before) returns view {
-      prove every held in view.history {
-        every found in held.assessments { is_fair(entered.records, held.date, held.date, found) }
-      } by {
-        assessed_is_fair(rules.case_of(entered, found, held.date, held.date), found)
-      }
+      history_is_fair(entered, view.history)
     }
   }
 
@@ -148,14 +144,7 @@ pub proof fn no_drop_out_is_promised_early(entered: Shop, today: Date, not_befor
     }
   } by {
     if Outlook.of(entered, today, not_before) returns view {
-      prove every prospect in view.forecast.prospects {
-        every mistake in prospect.mistakes {
-          (mistake.drop_outs[0].review <= view.forecast.date) == (mistake.effect is :too_old)
-        }
-      } by {
-        spec case = rules.case_of(entered, prospect.assessment, view.forecast.date, today)
-        first_date_agrees(case, prospect.assessment.window, mistake)
-      }
+      first_dates_agree(entered, today, view.forecast)
     }
   }
 }
@@ -222,17 +211,7 @@ pub proof fn good_orders_never_hurt_unannounced(entered: Shop, today: Date, not_
     }
   } by {
     if Outlook.of(entered, today, not_before) returns view {
-      prove every prospect in view.forecast.prospects {
-        has_no_surprise(
-          rules.case_of(entered, prospect.assessment, view.forecast.date, today),
-          prospect,
-        )
-      } by {
-        warned_has_no_surprise(
-          rules.case_of(entered, prospect.assessment, view.forecast.date, today),
-          prospect,
-        )
-      }
+      forecast_has_no_surprise(entered, today, view.forecast)
     }
   }
 }

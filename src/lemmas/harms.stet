@@ -74,6 +74,18 @@ proof fn orders_differ(
   }
 }
 
+proof fn history_is_fair(entered: Shop, history: [Review]) {
+  require every held in history {
+    rules.is_reviewed(entered, held.date, held.date, held.assessments, held.standing)
+  }
+
+  claim every held in history {
+    every found in held.assessments { is_fair(entered.records, held.date, held.date, found) }
+  } by {
+    assessed_is_fair(rules.case_of(entered, found, held.date, held.date), found)
+  }
+}
+
 proof fn assessed_is_fair(case: Case, found: Assessment) {
   require case.is_assessed(found), case.measure == found.measure
   require rules.rule_for(case.shop.policy, case.measure) == case.rule
@@ -131,6 +143,20 @@ proof fn sources_agree(listed: [Event], id: Text) {
   if listed.size > 0 { sources_agree(listed[..listed.size - 1], id) }
 }
 
+proof fn first_dates_agree(entered: Shop, today: Date, forecast: Forecast) {
+  require today < forecast.date, calendar.is_review_day(entered.policy.reviews, forecast.date)
+  require rules.is_forecast(entered, today, forecast)
+
+  claim every prospect in forecast.prospects {
+    every mistake in prospect.mistakes {
+      (mistake.drop_outs[0].review <= forecast.date) == (mistake.effect is :too_old)
+    }
+  } by {
+    spec case = rules.case_of(entered, prospect.assessment, forecast.date, today)
+    first_date_agrees(case, prospect.assessment.window, mistake)
+  }
+}
+
 proof fn first_date_agrees(case: Case, window: Window, mistake: Mistake) {
   require case.as_of < case.review, calendar.is_review_day(case.shop.policy.reviews, case.review)
   require case.has_window(window.months, window), case.is_explained(window, mistake)
@@ -142,6 +168,17 @@ proof fn first_date_agrees(case: Case, window: Window, mistake: Mistake) {
   prove case.covers(window.months, window.last)
   prove (day < window.first)
     == calendar.is_too_old(day, case.review, window.months, case.maturity_days())
+}
+
+proof fn forecast_has_no_surprise(entered: Shop, today: Date, forecast: Forecast) {
+  require rules.is_forecast(entered, today, forecast)
+
+  claim every prospect in forecast.prospects {
+    has_no_surprise(rules.case_of(entered, prospect.assessment, forecast.date, today), prospect)
+  } by {
+    spec case = rules.case_of(entered, prospect.assessment, forecast.date, today)
+    warned_has_no_surprise(case, prospect)
+  }
 }
 
 proof fn warned_has_no_surprise(case: Case, prospect: Prospect) {
