@@ -78,38 +78,24 @@ spec fn times_in(judged: [Verdict], id: Text) -> Int {
 // ## Ratings
 
 // A review finds in an order just the stars and the day of the latest rating that was given by
-// then. No other rating can hide that one, or bring its drop-out forward.
-pub proof fn only_the_latest_rating_matters(
-  source: Source,
-  ratings: [Rating],
-  review: Date,
-  latest: Size,
-) {
-  require latest < ratings.size and ratings[latest].given <= review
-  require every at, other in ratings {
-    other.given < ratings[latest].given
-      or (other.given == ratings[latest].given and at <= latest)
-      or review < other.given
-  }
-
-  claim verdicts.on_rating(source, ratings, review)
-    == Verdict { source, date: ratings[latest].given, points: ratings[latest].stars }
-}
-
-// An order that was rated once has those stars, and no other day than that one.
-pub proof fn one_rating_is_as_given(source: Source, rating: Rating, as_of: Date) {
-  claim verdicts.on_rating(source, [rating], as_of)
-    == if as_of < rating.given {
-      none
-    } else {
-      Verdict { source, date: rating.given, points: rating.stars }
+// then, and nothing if it isn't rated yet. So no other rating can hide that one, or bring its
+// drop-out forward, and no change reaches back to an earlier review.
+pub proof fn only_the_latest_rating_matters(source: Source, ratings: [Rating], review: Date) {
+  spec found = verdicts.on_rating(source, ratings, review)
+  claim (found is none) == every rating in ratings { review < rating.given }
+  claim every at, rating in ratings {
+    if is_latest(ratings, at, review) {
+      found == Verdict { source, date: rating.given, points: rating.stars }
     }
+  }
 }
 
-// A review finds the same in an order, whatever ratings come after its day.
-pub proof fn no_change_reaches_back(source: Source, ratings: [Rating], review: Date) {
-  spec by_then = ratings.filter(rating => rating.given <= review)
-  claim verdicts.on_rating(source, ratings, review) == verdicts.on_rating(source, by_then, review)
+// Whether the rating at `latest` was given by the review, and no other had followed it by then.
+spec fn is_latest(ratings: [Rating], latest: Int, review: Date) -> Bool {
+  Rating { given, .. } = ratings.get(latest) else return false
+  given <= review and every at, other in ratings {
+    other.given < given or (other.given == given and at <= latest) or review < other.given
+  }
 }
 
 // ## Dates
