@@ -142,10 +142,6 @@ fn gather_one(shop: Shop, measure: Measure, rule: Rule, date: Date, as_of: Date)
 }
 
 fn count_in(window: Window, known: [Event]) -> Tally {
-  claim result.count
-    == known.count(event => window.has(event.date) and event.outcome is not :open(_))
-  claim result.points
-    == known.sum(event => if window.has(event.date) { Int(event.points() else 0) } else { 0 })
   spec counted = within(window, verdicts_of(known))
   claim result.count == counted.size
       and result.points == counted.sum(verdict => verdict.points) by {

@@ -11,10 +11,10 @@ proof fn window_is_covered(case: Case, months: calendar.Months, window: Window) 
 
 proof fn events_add_up(window: Window, known: [Event]) {
   spec counted = within(window, verdicts_of(known))
-  claim counted.size
-    == known.count(event => window.has(event.date) and event.outcome is not :open(_))
-  claim counted.sum(verdict => verdict.points)
-    == known.sum(event => if window.has(event.date) { Int(event.points() else 0) } else { 0 })
+  spec earned =
+    known.filter_map(event => if window.has(event.date) { event.points() } else { none })
+  claim counted.size == earned.size
+  claim counted.sum(verdict => verdict.points) == earned.sum(points => Int(points))
 
   if known.size > 0 { events_add_up(window, known[..known.size - 1]) }
 }
