@@ -71,6 +71,15 @@ pub spec fn Case.scores(self) -> [Score] { @rule.window_months.map(months => @sc
 // By the review, an open event will have been judged one way or the other.
 pub spec fn Score.volume(self) -> Int { @count + @open }
 
+// The points that a window's mistakes have lost, where a good event earns `best`.
+pub spec fn Score.lost(self, best: Int) -> Int { @count * best - @points }
+
+// What a window would have if these were its only events. Lemmas use it to take one at a time.
+pub spec fn Case.score_among(self, months: Months, judged: [Verdict]) -> Score {
+  counted = judged.filter(verdict => @covers(months, verdict.date))
+  Score { count: counted.size, points: counted.sum(verdict => verdict.points), open: 0 }
+}
+
 // Whether a review would use the window at `at`, if every window had `extra` more events. It uses
 // the shortest one that has enough, or else the widest.
 pub spec fn is_chosen(scores: [Score], at: Int, enough: Int, extra: Int) -> Bool {

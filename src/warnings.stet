@@ -172,20 +172,15 @@ spec fn is_found(evidence: Evidence, risk: Risk, warning: Warning) -> Bool {
   }
 }
 
-// The points that a window's mistakes have lost.
-spec fn lost_in(risk: Risk, at: Int) -> Int {
-  score = risk.scores.get(at) else return 0
-  score.count * risk.best - score.points
-}
-
 // Whether each window has at least the mistakes of the shortest.
 spec fn is_nested(risk: Risk) -> Bool {
-  every at in 0..risk.scores.size { lost_in(risk, 0) <= lost_in(risk, at) }
+  every score in risk.scores { risk.scores[0].lost(risk.best) <= score.lost(risk.best) }
 }
 
 // Whether the line asks for a perfect score, and the shortest window has a mistake.
 spec fn is_hopeless(risk: Risk) -> Bool {
   line =
     (if risk.stake is :badge { risk.rule.badge } else { risk.rule.probation }) else return false
-  line.numerator == risk.best * line.denominator and lost_in(risk, 0) > 0
+  shortest = risk.scores.first() else return false
+  line.numerator == risk.best * line.denominator and shortest.lost(risk.best) > 0
 }

@@ -110,32 +110,13 @@ proof fn fates_add_up(case: Case, months: Months, fates: [Fate]) {
   if fates.size > 0 { fates_add_up(case, months, fates[..fates.size - 1]) }
 }
 
-// The points that a window's mistakes have lost.
-spec fn lost_in(case: Case, months: Months, judged: [Verdict]) -> Int {
-  judged.sum(verdict => if case.covers(months, verdict.date) {
-    case.best() - verdict.points
-  } else {
-    0
-  })
-}
-
 proof fn nothing_more_is_lost(case: Case, months: Months, fates: [Fate]) {
   require every fate in fates { is_steady(case, fate) and is_no_new_mistake(case, fate) }
 
-  claim lost_in(case, months, fates.filter_map(fate => fate.later))
-    == lost_in(case, months, fates.filter_map(fate => fate.now))
+  claim case.score_among(months, fates.filter_map(fate => fate.later)).lost(case.best())
+    == case.score_among(months, fates.filter_map(fate => fate.now)).lost(case.best())
 
   if fates.size > 0 { nothing_more_is_lost(case, months, fates[..fates.size - 1]) }
-}
-
-proof fn points_are_what_is_left(case: Case, months: Months, judged: [Verdict]) {
-  spec counted = judged.filter(verdict => case.covers(months, verdict.date))
-  claim counted.sum(verdict => verdict.points)
-    == counted.size * case.best() - lost_in(case, months, judged)
-
-  if judged.size > 0 {
-    points_are_what_is_left(case, months, judged[..judged.size - 1])
-  }
 }
 
 proof fn score_is_real(case: Case, pace: Pace, months: Months) {
@@ -150,8 +131,6 @@ proof fn score_is_real(case: Case, pace: Pace, months: Months) {
   fates_are_whole(case)
   fates_add_up(case, months, fates_of(case))
   nothing_more_is_lost(case, months, fates_of(case))
-  points_are_what_is_left(case, months, case.judged())
-  points_are_what_is_left(case, months, held.judged())
   harms.nothing_is_open_at_a_review(held, months)
   same_dates_count_alike(case, months, arrived, supposed)
 }

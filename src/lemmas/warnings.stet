@@ -46,21 +46,17 @@ proof fn windows_are_nested(case: Case, stake: Stake) {
   spec widths = case.rule.window_months
   prove every verdict in case.judged() { verdict.points <= case.best() }
   prove every at in 0..widths.size {
-    lost_among(case, widths[0], case.judged()) <= lost_among(case, widths[at], case.judged())
+    case.score(widths[0]).lost(case.best()) <= case.score(widths[at]).lost(case.best())
   } by {
     wider_loses_more(case, widths[0], widths[at], case.judged())
   }
 }
 
-spec fn lost_among(case: Case, months: Months, judged: [Verdict]) -> Int {
-  counted = judged.filter(verdict => case.covers(months, verdict.date))
-  counted.size * case.best() - counted.sum(verdict => verdict.points)
-}
-
 proof fn wider_loses_more(case: Case, shorter: Months, wider: Months, judged: [Verdict]) {
   require shorter <= wider, every verdict in judged { verdict.points <= case.best() }
 
-  claim lost_among(case, shorter, judged) <= lost_among(case, wider, judged)
+  claim case.score_among(shorter, judged).lost(case.best())
+    <= case.score_among(wider, judged).lost(case.best())
 
   if judged.size > 0 {
     wider_loses_more(case, shorter, wider, judged[..judged.size - 1])
