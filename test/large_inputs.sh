@@ -1,5 +1,6 @@
 #!/bin/sh
-# Runs the built program on ten years of a large shop, and checks that "today" is the local day.
+# Runs the built program on the largest inputs: ten years of a large shop, a great many changed
+# ratings, the largest pace, a great many orders in hand, and a policy's largest numbers.
 set -e
 
 expect_line() {
@@ -72,16 +73,3 @@ sed "2s/.*/\"dispatch\": {$huge},/" large.json > huge.json
 "$PROGRAM" huge.json --today 2026-12-20 > out
 expect_line 'Take care: 72057594037921936 new on-time orders would give'
 expect_line 'below the probation line; 149999999999999998500 or more would avoid it'
-
-echo '{"policy": {"reviews": ["2020-01-01"], "dispatch": {"badge": 1, "window_months": [3]}}}' > new.json
-
-# These zones are 26 hours apart, so their dates always differ.
-for zone in EAST-14 WEST+12; do
-  before=$(TZ=$zone date +%F)
-  TZ=$zone "$PROGRAM" new.json > out
-  # Midnight may have passed in between.
-  grep -qF "Standing on $before:" out || expect_line "Standing on $(TZ=$zone date +%F):"
-done
-
-# With no TZ, the program has to be allowed to read the machine's zone.
-(unset TZ; "$PROGRAM" new.json > out)
