@@ -14,13 +14,7 @@ spec fn is_steady(case: Case, fate: Fate) -> Bool {
 proof fn order_is_steady(case: Case, source: Source, order: Order) {
   require case.as_of <= case.review, is_left_alone(case, order)
 
-  claim is_steady(case, order_fate(case, source, order)) by { cases case.measure }
-}
-
-proof fn inquiry_is_steady(case: Case, source: Source, messages: [Message]) {
-  require case.as_of <= case.review, case.measure is :replies
-
-  claim is_steady(case, inquiry_fate(case, source, messages))
+  claim is_steady(case, order_fate(case, source, order))
 }
 
 proof fn fates_are_steady(case: Case) {
@@ -40,8 +34,6 @@ proof fn fates_are_steady(case: Case) {
   if case.measure is :replies {
     prove every entry in entered.inquiries.entry_list() {
       is_steady(case, inquiry_fate(case, :inquiry(entry.key), entry.value))
-    } by {
-      inquiry_is_steady(case, :inquiry(entry.key), entry.value)
     }
   }
 }

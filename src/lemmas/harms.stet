@@ -165,7 +165,6 @@ proof fn first_date_agrees(case: Case, window: Window, mistake: Mistake) {
 
   spec day = mistake.event.date
   prove mistake.drop_outs[0].months == window.months
-  prove case.covers(window.months, window.last)
   prove (day < window.first)
     == calendar.is_too_old(day, case.review, window.months, case.maturity_days())
 }

@@ -88,6 +88,8 @@ proof fn first_ones_are_replaced(pace: Pace, stretch: Stretch, orders: Size, aft
   if pace.count > 0 {
     comes_within(pace, k, (stretch - 1) * stretch_days)
     comes_within(pace, k, stretch * stretch_days)
+
+    // The event that's `orders` before the k-th is compared with both ends of the stretch too.
     if k > orders {
       comes_within(pace, k - orders, (stretch - 1) * stretch_days)
       comes_within(pace, k - orders, stretch * stretch_days)
